@@ -1,0 +1,50 @@
+// All that's known about one day of the closure before it's planned. Times are minutes since
+// midnight.
+import time
+import ./clock { Minutes }
+import ./line { Line, Stop }
+import ./roads { Place, Roads }
+
+// Far above any real crowd or bus, and low enough that totals of traveler minutes fit in an Int.
+const max_people = 1_000_000
+
+pub type Seats = Int where 1 <= it <= max_people
+pub type Headcount = Int where 0 <= it <= max_people
+
+// One arrival or one departure at an end of the closed stretch.
+pub data Train {
+  name: Text,
+  station: Stop,
+  time: Int,
+  platform: Text,
+  walk: Minutes,    // between its platform and the buses
+  other_end: Text,  // where an arrival comes from, or where a departure goes
+}
+
+// A bus may leave its depot at `from`, and has to be back there by `until`.
+pub data Bus { name: Text, seats: Seats, depot: Place, from: Int, until: Int }
+
+// The trains that travelers can go on by after the bus, in order of time.
+pub data Onward { destination: Text, trains: List<Train> }
+
+// A journey between two stops that travelers make through the day.
+pub data Flow { from: Stop, to: Stop, onward: Onward? }
+
+pub type Start = off_train(Train) | at_stop(Int)
+
+// Travelers of one flow who set out together. Without the closure they would have arrived, or have
+// left on their onward train, at `usual_end`.
+pub data Group { flow: Size, count: Headcount, start: Start, usual_end: Int }
+
+pub data Day {
+  date: time.Date,
+  line: Line,
+  roads: Roads,
+  arrivals: List<Train>,
+  departures: List<Train>,
+  buses: List<Bus>,
+  flows: List<Flow>,
+  groups: List<Group>,
+  margin: Minutes,      // allowed on top of the walk at each change between a train and a bus
+  turnaround: Minutes,  // how long a bus stands at a trip's first stop before it leaves
+}

@@ -1,0 +1,53 @@
+// The shape of the JSON file that describes a day. README.md explains each field.
+import json { Json }
+import time
+import ./clock { ClockTime, Minutes }
+import ./day { Headcount, Seats }
+
+// Names are printed on posters, so they can't hold anything that would disturb a page.
+pub type Name = Text
+  where not it.is_blank() and not it.char_list().any(c => c.is_unsafe_to_print()),
+    "must be one line of printable text"
+
+pub type TravelMinutes = Minutes where it >= 1
+
+pub data DayFile {
+  date: time.Date,
+  stops: List<StopEntry>,
+  roads: List<RoadEntry>,
+  buses: List<BusEntry>,
+  travelers: List<FlowEntry>,
+  margin: Minutes = 2,
+  turnaround: Minutes = 5,
+  dwell: Minutes = 1,
+}
+
+pub DayFile is Json
+
+pub data StopEntry {
+  name: Name,
+  walks: Map<Text, Minutes> = Map(),
+  arrivals: List<ArrivalEntry> = [],
+  departures: List<DepartureEntry> = [],
+}
+
+pub data ArrivalEntry { train: Name, time: ClockTime, platform: Name, from: Name }
+pub data DepartureEntry { train: Name, time: ClockTime, platform: Name, to: Name }
+
+pub data RoadEntry {
+  from: Name,
+  to: Name,
+  minutes: TravelMinutes,
+  minutes_back: TravelMinutes? = none,
+}
+
+pub data BusEntry { name: Name, seats: Seats, depot: Name, from: ClockTime, until: ClockTime }
+
+pub data FlowEntry {
+  from: Name,
+  to: Name,
+  rail_minutes: TravelMinutes,
+  onward_to: Name? = none,
+  off_trains: Map<Text, Headcount> = Map(),
+  at_stop: Map<ClockTime, Headcount> = Map(),
+}

@@ -1,0 +1,171 @@
+// Reads a day's file, looks up the names in it, and refuses one that contradicts itself.
+import json
+import ./clock { ClockTime }
+import ./day { Bus, Day, Flow, Group, Onward, Train }
+import ./day_file { BusEntry, DayFile, FlowEntry, StopEntry }
+import ./line { Line, Stop, Stops }
+import ./roads { Place, Road, Roads }
+
+pub data BadInput { message: Text }
+
+fn bad(take message: Text) -> BadInput { BadInput { message } }
+
+pub fn read_day(source: Str) -> Day {
+  file = json.decode_strict<DayFile>(source) catch e { fail bad("{e}") }
+  build_day(file)
+}
+
+pub fn build_day(file: DayFile) -> Day {
+  stops = Stops.of(file.stops.map(stop => stop.name))
+    else fail bad("the stops have to include both ends of the closed stretch")
+  refuse_repeats("stop", stops)
+  refuse_repeats("bus", file.buses.map(bus => bus.name))
+  roads = build_roads(file, stops)
+  var day = Day {
+    date: file.date,
+    line: Line(stops, roads, file.dwell),
+    buses: file.buses.map(entry => build_bus(entry, roads)),
+    roads,
+    arrivals: [],
+    departures: [],
+    flows: [],
+    groups: [],
+    margin: file.margin,
+    turnaround: file.turnaround,
+  }
+
+  for station, entry in file.stops { add_trains(edit day, station, entry) }
+  day.arrivals.sort_by(train => train.time)
+  day.departures.sort_by(train => train.time)
+  for entry in file.travelers { add_travelers(edit day, entry) }
+  day
+}
+
+fn refuse_repeats(kind: Str, names: [Text]) {
+  var seen = Set<Text>()
+  for name in names {
+    if not seen.add(name) { fail bad("{kind} {name} is listed twice") }
+  }
+}
+
+fn find_place(places: [Text], name: Str) -> Place {
+  places.find_where(place => place == name)
+    else fail bad("{name} has a road, but is neither a stop nor a bus's depot")
+}
+
+fn build_roads(file: DayFile, stops: [Text]) -> Roads {
+  var places = copy stops
+  for bus in file.buses { places.push_unique(bus.depot) }
+
+  var roads = List<Road>(), joined = Set<(Place, Place)>()
+  for entry in file.roads {
+    from = find_place(places, entry.from)
+    to = find_place(places, entry.to)
+    if from == to { fail bad("a road leads from {entry.from} to itself") }
+    if not joined.add((min(from, to), max(from, to))) {
+      fail bad("the road between {entry.from} and {entry.to} is listed twice")
+    }
+
+    roads.push(Road { from, to, minutes: entry.minutes })
+    roads.push(Road { from: to, to: from, minutes: entry.minutes_back else entry.minutes })
+  }
+
+  Roads(places, roads) catch e { fail bad("no roads lead from {e.from} to {e.to}") }
+}
+
+fn build_bus(entry: BusEntry, roads: Roads) -> Bus {
+  if entry.until.minute <= entry.from.minute {
+    fail bad("the hours of bus {entry.name} have to end after they begin (1 at night is 25:00)")
+  }
+
+  Bus {
+    name: entry.name,
+    seats: entry.seats,
+    depot: find_place(roads.names, entry.depot),
+    from: entry.from.minute,
+    until: entry.until.minute,
+  }
+}
+
+fn add_trains(edit day: Day, station: Stop, stop: StopEntry) {
+  has_trains = not stop.arrivals.is_empty() or not stop.departures.is_empty()
+  if has_trains and not day.line.is_end(station) {
+    fail bad("{stop.name} has trains, but is inside the closed stretch")
+  }
+
+  refuse_repeats("at {stop.name}, the arrival of", stop.arrivals.map(entry => entry.train))
+  for entry in stop.arrivals {
+    day.arrivals.push(
+      build_train(stop, station, entry.train, entry.time, entry.platform, entry.from)
+    )
+  }
+
+  for entry in stop.departures {
+    day.departures.push(
+      build_train(stop, station, entry.train, entry.time, entry.platform, entry.to)
+    )
+  }
+}
+
+fn build_train(
+  stop: StopEntry,
+  station: Stop,
+  name: Str,
+  time: ClockTime,
+  platform: Str,
+  other_end: Str,
+) -> Train {
+  // A train has the walk of its own platform. No walk is ever guessed.
+  claim if succeeds {
+    stop.walks.get(platform) == result.walk and result.time == time.minute
+  }
+
+  walk = stop.walks.get(platform)
+    else fail bad("{name} uses platform {platform} at {stop.name}, which has no walking time")
+  Train { name, station, time: time.minute, platform, walk, other_end }
+}
+
+fn find_stop(line: Line, name: Str) -> Stop {
+  line.stops.find_where(stop => stop == name)
+    else fail bad("{name} has travelers, but isn't a stop")
+}
+
+fn build_flow(day: Day, entry: FlowEntry) -> Flow {
+  from = find_stop(day.line, entry.from)
+  to = find_stop(day.line, entry.to)
+  if from == to { fail bad("travelers go from {entry.from} to the same stop") }
+  destination = entry.onward_to else return Flow { from, to, onward: none }
+  trains = day.departures.filter(train => train.station == to and train.other_end == destination)
+  Flow { from, to, onward: Onward { destination, trains } }
+}
+
+fn add_travelers(edit day: Day, entry: FlowEntry) {
+  flow = build_flow(day, entry)
+  for name, count in entry.off_trains {
+    train = day.arrivals.first_where(each => each.station == flow.from and each.name == name)
+      else fail bad("travelers come off {name}, which isn't an arrival at {entry.from}")
+    if count == 0 { continue }
+    usual_end = end_by_rail(entry, flow, train.time)
+    day.groups.push(Group { flow: day.flows.size, count, start: :off_train(train), usual_end })
+  }
+
+  for time, count in entry.at_stop {
+    if count == 0 { continue }
+    usual_end = end_by_rail(entry, flow, time.minute)
+    day.groups.push(Group { flow: day.flows.size, count, start: :at_stop(time.minute), usual_end })
+  }
+
+  day.flows.push(flow)
+}
+
+// On a usual day the train runs through, so going on takes no time to change.
+fn end_by_rail(entry: FlowEntry, flow: Flow, sets_out: Int) -> Int {
+  arrives = sets_out + entry.rail_minutes
+  onward = flow.onward else return arrives
+  train = onward.trains.first_where(each => each.time >= arrives) else {
+    travelers = "travelers who leave {entry.from} at {ClockTime { minute: sets_out }}"
+    fail bad("{travelers} have no train from {entry.to} to {onward.destination}, even by rail")
+  }
+
+  train.time
+}

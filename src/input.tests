@@ -1,0 +1,82 @@
+import ./samples { small_day, small_file }
+
+// Why the sample is refused once `before` is replaced in it.
+fn refusal(before: Str, after: Str) -> Text {
+  _ = read_day(small_file.replace(before, after)) catch e { return e.message }
+  "accepted"
+}
+
+test "trains are put in order, each with the walk from its platform" {
+  day = small_day()
+  expect day.arrivals.map(train => (train.time, Int(train.walk))) == [(480, 3), (510, 6)]
+  expect day.departures[1]
+    == Train { name: "SPR 15", station: 2, time: 520, platform: "4", walk: 2, other_end: "Oost" }
+}
+
+test "a depot may be a stop or a place of its own, and a road may be slower one way" {
+  day = small_day()
+  expect day.buses.map(bus => bus.depot) == [3, 0]
+  expect day.roads.minutes(3, 0) == 7 and day.roads.minutes(0, 3) == 8
+}
+
+test "a file that contradicts itself is refused" {
+  expect refusal(`"name": "Berg"`, `"name": "Aal"`) == "stop Aal is listed twice"
+  expect refusal("B2", "B1") == "bus B1 is listed twice"
+  expect refusal(`"IC 3",`, `"IC 1",`) == "at Aal, the arrival of IC 1 is listed twice"
+  expect refusal(`"2": 6`, `"3": 6`) == "IC 3 uses platform 2 at Aal, which has no walking time"
+  expect refusal(`"stops": [`, `"stops": [{"name": "Garage"},`)
+    == "Aal has trains, but is inside the closed stretch"
+  expect refusal("12:00", "01:00")
+    == "the hours of bus B1 have to end after they begin (1 at night is 25:00)"
+}
+
+test "roads have to join up the known places, once each" {
+  expect refusal(`"to": "Berg"`, `"to": "Burg"`)
+    == "Burg has a road, but is neither a stop nor a bus's depot"
+  expect refusal(`"to": "Berg"`, `"to": "Aal"`) == "a road leads from Aal to itself"
+  expect refusal(`"from": "Garage"`, `"from": "Berg"`)
+    == "the road between Berg and Aal is listed twice"
+  expect refusal(`"depot": "Aal"`, `"depot": "Eiland"`) == "no roads lead from Aal to Eiland"
+}
+
+test "a line needs two ends" {
+  source = `{"date":"2027-03-13","stops":[{"name":"Aal"}],"roads":[],"buses":[],"travelers":[]}`
+  expect read_day(source) fails BadInput {
+    message: "the stops have to include both ends of the closed stretch",
+  }
+}
+
+test "a value that's out of range or misspelled is refused with its place in the file" {
+  expect refusal(`"seats": 30`, `"seats": 0`) == `"buses[1].seats": must be 1 to 1000000`
+  expect refusal(`"minutes": 10`, `"minutes": 0`) == `"roads[0].minutes": must be at least 1`
+  expect refusal("08:30", "8.30")
+    == `"stops[0].arrivals[0].time": must be a time from 00:00 to 47:59`
+  expect refusal("B1", each(" ", `B\n1`, `B\t1`, `B\f1`, `\u001b[2J`))
+    == `"buses[0].name": must be one line of printable text`
+  expect refusal("minutes_back", "back")
+    == `"roads[3]": line 27: the name at column 51 isn't allowed here. Did you mean minutes_back?`
+}
+
+test "each group knows when its journey would usually end" {
+  groups = small_day().groups
+  expect groups.map(group => (Int(group.flow), Int(group.count), group.usual_end))
+    == [(0, 60, 509), (0, 10, 545), (1, 15, 485), (2, 12, 497)]
+  expect groups[1].start is :off_train(train) and train.name == "IC 3"
+  expect groups[3].start == :at_stop(490)
+}
+
+test "travelers have to make a journey that exists" {
+  expect refusal(`"Berg", "rail`, `"Garage", "rail`) == "Garage has travelers, but isn't a stop"
+  expect refusal(`"Berg", "rail`, `"Aal", "rail`) == "travelers go from Aal to the same stop"
+  expect refusal(`"IC 1": 15`, `"IC 11": 15`)
+    == "travelers come off IC 11, which isn't an arrival at Aal"
+  expect refusal("09:05", "08:41")
+    == "travelers who leave Aal at 08:30 have no train from Cuijk to Zuid, even by rail"
+}
+
+test "a count that's given twice is refused, so that neither is lost" {
+  expect refusal(`"IC 3": 10`, `"IC 1": 10`)
+    == `"travelers[0].off_trains.*, line 35": appears twice`
+  expect refusal(`"09:10": 0`, each(`"08:10": 4`, `"8:10": 4`))
+    == `"travelers[2].at_stop.*, line 37": appears twice`
+}

@@ -1,0 +1,48 @@
+// Days for the other tests to share.
+import ./day { Day }
+import ./input
+
+// An express takes 20 minutes. A stopping bus takes 26, and stands at Berg for one of them.
+pub const small_file = `
+  {
+    "date": "2027-03-13",
+    "stops": [
+      {
+        "name": "Aal",
+        "walks": {"1": 3, "2": 6},
+        "arrivals": [
+          {"train": "IC 3", "time": "08:30", "platform": "2", "from": "Noord"},
+          {"train": "IC 1", "time": "08:00", "platform": "1", "from": "Noord"}
+        ]
+      },
+      {"name": "Berg"},
+      {
+        "name": "Cuijk",
+        "walks": {"4": 2, "5": 9},
+        "departures": [
+          {"train": "IC 11", "time": "08:29", "platform": "4", "to": "Zuid"},
+          {"train": "IC 13", "time": "09:05", "platform": "5", "to": "Zuid"},
+          {"train": "SPR 15", "time": "08:40", "platform": "4", "to": "Oost"}
+        ]
+      }
+    ],
+    "roads": [
+      {"from": "Aal", "to": "Berg", "minutes": 10},
+      {"from": "Berg", "to": "Cuijk", "minutes": 15},
+      {"from": "Aal", "to": "Cuijk", "minutes": 20},
+      {"from": "Garage", "to": "Aal", "minutes": 7, "minutes_back": 8}
+    ],
+    "buses": [
+      {"name": "B1", "seats": 50, "depot": "Garage", "from": "07:00", "until": "12:00"},
+      {"name": "B2", "seats": 30, "depot": "Aal", "from": "07:00", "until": "12:00"}
+    ],
+    "travelers": [
+      {"from": "Aal", "to": "Cuijk", "rail_minutes": 12, "onward_to": "Zuid",
+       "off_trains": {"IC 1": 60, "IC 3": 10}},
+      {"from": "Aal", "to": "Berg", "rail_minutes": 5, "off_trains": {"IC 1": 15}},
+      {"from": "Berg", "to": "Cuijk", "rail_minutes": 7, "at_stop": {"08:10": 12, "09:10": 0}}
+    ]
+  }
+  `
+
+pub fn small_day() -> Day { input.read_day(small_file) }
