@@ -1,6 +1,7 @@
 // Days for the other tests to share.
 import ./day { Day }
 import ./input
+import ./line { Trip }
 
 // An express takes 20 minutes. A stopping bus takes 26, and stands at Berg for one of them.
 pub const small_file = `
@@ -46,3 +47,9 @@ pub const small_file = `
   `
 
 pub fn small_day() -> Day { input.read_day(small_file) }
+
+pub fn express(leaves: Int) -> Trip { Trip { direction: :outbound, service: :express, leaves } }
+
+pub fn stopping(leaves: Int) -> Trip { Trip { ..express(leaves), service: :stopping } }
+
+pub fn express_back(leaves: Int) -> Trip { Trip { ..express(leaves), direction: :inbound } }

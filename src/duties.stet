@@ -1,0 +1,54 @@
+// A duty is one bus's day: out of its depot, through its trips, and back.
+import ./day { Bus, Day }
+import ./line { Trip }
+import ./roads { Place }
+
+// The earliest that a bus which is free at `place` from `free_at` can leave on this trip. It may
+// have to drive there empty, and then it stands for the turnaround.
+fn earliest_start(day: Day, place: Place, free_at: Int, trip: Trip) -> Int {
+  free_at + day.roads.minutes(place, day.line.origin(trip.direction)) + day.turnaround
+}
+
+// The earliest that the bus can leave on `trip` once it has driven the trips in `before`.
+pub fn earliest_after(day: Day, bus: Bus, before: [Trip], trip: Trip) -> Int {
+  last = before.last() else return earliest_start(day, bus.depot, bus.from, trip)
+  earliest_start(day, day.line.terminus(last.direction), day.line.finish(last), trip)
+}
+
+// When the bus is back at its depot, if this is its last trip.
+pub fn home_time(day: Day, bus: Bus, last: Trip) -> Int {
+  day.line.finish(last) + day.roads.minutes(day.line.terminus(last.direction), bus.depot)
+}
+
+// There's time to drive from `place` to the trip's first stop, and to turn around there.
+spec fn has_time(day: Day, place: Place, free_at: Int, trip: Trip) -> Bool {
+  trip.leaves - free_at
+    >= day.roads.minutes(place, day.line.origin(trip.direction)) + day.turnaround
+}
+
+// The bus reaches each trip before it leaves, and is only away from its depot within its hours.
+pub spec fn is_drivable(day: Day, bus: Bus, trips: [Trip]) -> Bool {
+  last = trips.last() else return true
+  has_time(day, bus.depot, bus.from, trips[0])
+    and (every i in 1..trips.size {
+      has_time(
+        day,
+        day.line.terminus(trips[i - 1].direction),
+        day.line.finish(trips[i - 1]),
+        trips[i],
+      )
+    })
+    and bus.until - day.line.finish(last)
+      >= day.roads.minutes(day.line.terminus(last.direction), bus.depot)
+}
+
+pub fn can_drive(day: Day, bus: Bus, trips: [Trip]) -> Bool {
+  claim result == is_drivable(day, bus, trips)
+
+  for at, trip in trips {
+    if trip.leaves < earliest_after(day, bus, trips[..at], trip) { return false }
+  }
+
+  last = trips.last() else return true
+  home_time(day, bus, last) <= bus.until
+}
