@@ -20,6 +20,7 @@ pub data DayFile {
   margin: Minutes = 2,
   turnaround: Minutes = 5,
   dwell: Minutes = 1,
+  max_wait: Minutes = 30,
 }
 
 pub DayFile is Json

@@ -32,6 +32,7 @@ pub fn build_day(file: DayFile) -> Day {
     groups: [],
     margin: file.margin,
     turnaround: file.turnaround,
+    max_wait: file.max_wait,
   }
 
   for station, entry in file.stops { add_trains(edit day, station, entry) }

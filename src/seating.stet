@@ -1,0 +1,135 @@
+// Works out who gets a seat on which bus, and who is left waiting.
+import ./connections { ready_time }
+import ./day { Day, Headcount, Seats }
+import ./line { Stop, Trip, direction_between }
+import ./queues { Queues }
+
+// Some or all of a group, seated on one bus.
+pub data Ride { group: Size, from: Stop, to: Stop, count: Headcount }
+
+// A trip with the bus that drives it, and the travelers on it.
+pub data Run { bus: Size, trip: Trip, rides: List<Ride> = [] }
+
+// `left_waiting` has a count for each of the day's groups.
+pub data Seating { runs: List<Run>, left_waiting: List<Headcount> }
+
+// Leg n is the road between stops n and n + 1, in either direction.
+pub spec fn on_board(rides: [Ride], leg: Int) -> Int {
+  rides.sum(ride => if ride.from <= leg < ride.to or ride.to <= leg < ride.from {
+    ride.count
+  } else {
+    0
+  })
+}
+
+pub spec fn seated_on(rides: [Ride], group: Int) -> Int {
+  rides.sum(ride => if ride.group == group { ride.count } else { 0 })
+}
+
+// The trip goes the group's way, calls at both its stops, and leaves while it's waiting there.
+pub spec fn suits(day: Day, trip: Trip, ride: Ride) -> Bool {
+  group = day.groups.get(ride.group) else return false
+  flow = day.flows.get(group.flow) else return false
+  ready = match group.start {
+    :off_train(train) => train.time + train.walk + day.margin
+    :at_stop(time) => time
+  }
+
+  ride.from == flow.from
+    and ride.to == flow.to
+    and (trip.direction is :outbound) == (ride.from < ride.to)
+    and day.line.calls_at(trip, ride.from)
+    and day.line.calls_at(trip, ride.to)
+    and ready <= day.line.departure(trip, ride.from) <= ready + day.max_wait
+}
+
+pub spec fn is_within_capacity(day: Day, run: Run) -> Bool {
+  every leg in 0..day.line.stops.size - 1 { on_board(run.rides, leg) <= day.buses[run.bus].seats }
+}
+
+pub spec fn counts_everyone(day: Day, seating: Seating) -> Bool {
+  seating.left_waiting.size == day.groups.size and every at, group in day.groups {
+    seating.runs.sum(run => seated_on(run.rides, at)) + seating.left_waiting[at] == group.count
+  }
+}
+
+// Fills the runs one after another. They should be in the order in which they reach the far end, so
+// that travelers let a stopping bus go if an express with room for them will overtake it.
+pub fn seat(day: Day, queues: Queues, timetable: [Run]) -> Seating {
+  claim counts_everyone(day, result)
+  claim every run in result.runs { is_within_capacity(day, run) }
+  claim every run in result.runs {
+    every ride in run.rides { suits(day, run.trip, ride) }
+  }
+
+  claim result.runs.size == timetable.size
+  claim every at, run in result.runs {
+    run.bus == timetable[at].bus and run.trip == timetable[at].trip
+  }
+
+  var seating = Seating { runs: [], left_waiting: day.groups.map(group => group.count) }
+  for run in timetable {
+    rides = board(day, queues, run.trip, day.buses[run.bus].seats, edit seating.left_waiting)
+    seating.runs.push(Run { bus: run.bus, trip: run.trip, rides })
+  }
+
+  seating
+}
+
+// Takes on travelers at each stop of one trip, for as long as there are seats.
+fn board(
+  day: Day,
+  queues: Queues,
+  trip: Trip,
+  seats: Seats,
+  edit waiting: List<Headcount>,
+) -> List<Ride> {
+  claim waiting.size == (old waiting).size
+  claim every group, left in waiting { seated_on(result, group) + left == (old waiting)[group] }
+  claim every leg in 0..day.line.stops.size - 1 { on_board(result, leg) <= seats }
+  claim every ride in result { suits(day, trip, ride) }
+
+  var rides = List<Ride>(), free = List.filled(day.line.stops.size - 1, Headcount(seats))
+  for position in 0..day.line.stops.size - 1 {
+    invariant every leg, left in free { on_board(rides, leg) + left == seats }
+
+    stop = day.line.stop_at(trip.direction, position)
+    if not day.line.calls_at(trip, stop) { continue }
+    leaves = day.line.departure(trip, stop)
+    for queued in queues.between(stop, trip.direction, leaves - day.max_wait, leaves) {
+      invariant every leg, left in free { on_board(rides, leg) + left == seats }
+
+      group = queued.group
+      if waiting[group] == 0 or not can_ride(day, trip, group) { continue }
+      flow = day.flow_of(group)
+      count =
+        take_seats(edit free, min(flow.from, flow.to), max(flow.from, flow.to), waiting[group])
+      if count == 0 { continue }
+      waiting[group] -= count
+      rides.push(Ride { group, from: flow.from, to: flow.to, count })
+    }
+  }
+
+  rides
+}
+
+fn can_ride(day: Day, trip: Trip, group: Size) -> Bool {
+  flow = day.flow_of(group)
+  ready = ready_time(day.groups[group].start, day.margin)
+  direction_between(flow.from, flow.to) == trip.direction
+    and day.line.calls_at(trip, flow.from)
+    and day.line.calls_at(trip, flow.to)
+    and ready <= day.line.departure(trip, flow.from) <= ready + day.max_wait
+}
+
+// Takes up to `wanted` of the seats that are free on every leg between two stops.
+fn take_seats(edit free: List<Headcount>, low: Stop, high: Stop, wanted: Headcount) -> Headcount {
+  claim result <= wanted and free.size == (old free).size
+  claim every leg, left in free {
+    left == (old free)[leg] - if low <= leg < high { result } else { 0 }
+  }
+
+  count = min(wanted, free[low..high].min() else panic("a journey has at least one leg"))
+  for leg in low..high { free[leg] -= count }
+  count
+}
