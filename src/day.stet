@@ -48,6 +48,8 @@ pub data Day {
   margin: Minutes,      // allowed on top of the walk at each change between a train and a bus
   turnaround: Minutes,  // how long a bus stands at a trip's first stop before it leaves
   max_wait: Minutes,    // a traveler with no seat after this long is left waiting
+  // A minute of driving has to save travelers this many minutes in all.
+  bus_minute_cost: Minutes,
 }
 
 pub fn Day.flow_of(self, group: Size) -> read Flow { @flows[@groups[group].flow] }

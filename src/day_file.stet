@@ -21,6 +21,7 @@ pub data DayFile {
   turnaround: Minutes = 5,
   dwell: Minutes = 1,
   max_wait: Minutes = 30,
+  bus_minute_cost: Minutes = 10,
 }
 
 pub DayFile is Json

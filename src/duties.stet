@@ -52,3 +52,15 @@ pub fn can_drive(day: Day, bus: Bus, trips: [Trip]) -> Bool {
   last = trips.last() else return true
   home_time(day, bus, last) <= bus.until
 }
+
+// The minutes that the bus spends on its trips and on empty drives.
+pub fn driving_minutes(day: Day, bus: Bus, trips: [Trip]) -> Int {
+  var minutes = 0, place = bus.depot
+  for trip in trips {
+    minutes += day.roads.minutes(place, day.line.origin(trip.direction))
+    minutes += day.line.finish(trip) - trip.leaves
+    place = day.line.terminus(trip.direction)
+  }
+
+  minutes + day.roads.minutes(place, bus.depot)
+}

@@ -32,3 +32,9 @@ test "the bus has to be home by the end of its hours" {
   expect b1_can_drive([express(672)])
   expect not b1_can_drive([express(673)])
 }
+
+test "driving time includes the empty drives, and not the waits between trips" {
+  day = small_day()
+  expect driving_minutes(day, day.buses[0], []) == 0
+  expect driving_minutes(day, day.buses[0], [express(480), stopping(600)]) == 7 + 20 + 20 + 26 + 28
+}

@@ -33,6 +33,7 @@ pub fn build_day(file: DayFile) -> Day {
     margin: file.margin,
     turnaround: file.turnaround,
     max_wait: file.max_wait,
+    bus_minute_cost: file.bus_minute_cost,
   }
 
   for station, entry in file.stops { add_trains(edit day, station, entry) }

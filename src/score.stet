@@ -1,0 +1,42 @@
+// What makes one plan better than another.
+import ./day { Bus, Day }
+import ./duties { driving_minutes }
+import ./journeys { extra_minutes, wait_minutes }
+import ./line { Trip }
+import ./seating { Run }
+
+// Calling a bus out counts as this much driving, so that one isn't used for a trifle.
+const call_out_minutes = 60
+
+// A lower score is better, and an earlier field outweighs any amount of a later one. So no saving
+// of time or of buses makes up for a traveler who doesn't get there.
+pub data Score {
+  unserved: Int = 0,  // those left waiting, and those who miss their last train
+  left_waiting: Int = 0,
+  minutes: Int = 0,  // travelers' time, and the cost of the buses in the same unit
+}
+
+pub Score is Ordered
+
+// The score of the travelers on these runs, out of `expected`. Time spent waiting for a bus counts
+// on top of the time that's lost, so a bus doesn't dawdle just because no train would be missed.
+pub fn score_travelers(day: Day, expected: Int, runs: [Run]) -> Score {
+  var score = Score { unserved: expected, left_waiting: expected }
+  for run in runs {
+    for ride in run.rides {
+      score.left_waiting -= ride.count
+      score.minutes += ride.count * wait_minutes(day, run.trip, ride)
+      extra = extra_minutes(day, run.trip, ride) else continue
+      score.unserved -= ride.count
+      score.minutes += ride.count * extra
+    }
+  }
+
+  score
+}
+
+// What one bus's duty costs, in traveler minutes.
+pub fn duty_cost(day: Day, bus: Bus, trips: [Trip]) -> Int {
+  if trips.is_empty() { return 0 }
+  (call_out_minutes + driving_minutes(day, bus, trips)) * day.bus_minute_cost
+}
