@@ -1,0 +1,131 @@
+// A plan that's being worked on. The planner may propose any change, and only those that the buses
+// can drive get in.
+import ./day { Day }
+import ./duties { can_drive, is_drivable }
+import ./line { Direction, Trip, direction_between }
+import ./queues { Queues }
+import ./score { Score, duty_cost, score_travelers }
+import ./seating { Run, Seating, seat }
+
+// New trips for one bus, in place of all that it has.
+pub data Duty { bus: Size, trips: List<Trip> }
+
+// Travelers in one direction never affect those in the other, so each is scored by itself, and only
+// when its timetable changes.
+data OneWay { expected: Int, timetable: List<Run>, score: Score }
+
+pub type Draft {
+  pub readonly day: Day,
+  pub readonly duties: List<List<Trip>>,  // one for each of the day's buses
+  pub readonly score: Score,
+  queues: Queues,
+  ways: List<OneWay>,
+  fleet_cost: Int,
+}
+  claim @duties.size == @day.buses.size
+  claim every bus, trips in @duties { is_drivable(@day, @day.buses[bus], trips) }
+
+// A draft with no trips.
+pub fn Draft.new(take day: Day) -> Draft {
+  ways = Direction.all.map(direction => {
+    expected = expected_toward(day, direction)
+    OneWay { expected, timetable: [], score: score_travelers(day, expected, []) }
+  })
+
+  Draft {
+    duties: List.filled(day.buses.size, []),
+    score: total_score(ways[0].score, ways[1].score, 0),
+    queues: Queues(day),
+    ways,
+    fleet_cost: 0,
+    day,
+  }
+}
+
+fn expected_toward(day: Day, direction: Direction) -> Int {
+  day.groups.sum(group => {
+    flow = day.flows[group.flow]
+    if direction_between(flow.from, flow.to) == direction { Int(group.count) } else { 0 }
+  })
+}
+
+fn total_score(outbound: Score, inbound: Score, fleet_cost: Int) -> Score {
+  Score {
+    unserved: outbound.unserved + inbound.unserved,
+    left_waiting: outbound.left_waiting + inbound.left_waiting,
+    minutes: outbound.minutes + inbound.minutes + fleet_cost,
+  }
+}
+
+// The runs in one direction as they would be after a change, in the order in which they're filled.
+fn Draft.timetable_with(self, change: [Duty], direction: Direction) -> List<Run> {
+  var timetable =
+    @ways[Int(direction)].timetable.filter(run => change.all(duty => duty.bus != run.bus))
+  for duty in change {
+    for trip in duty.trips {
+      if trip.direction != direction { continue }
+      run = Run { bus: duty.bus, trip }
+      order = filling_order(@day, run)
+      timetable.insert(timetable.partition_point(other => filling_order(@day, other) < order), run)
+    }
+  }
+
+  timetable
+}
+
+fn filling_order(day: Day, run: Run) -> (Int, Int, Int) {
+  (day.line.finish(run.trip), Int(run.trip.service), run.bus)
+}
+
+// One direction as it would be after a change.
+fn Draft.way_with(self, change: [Duty], direction: Direction) -> OneWay {
+  way = @ways[Int(direction)]
+  timetable = @timetable_with(change, direction)
+  score = if is_same_for_travelers(@day, timetable, way.timetable) {
+    way.score
+  } else {
+    score_travelers(@day, way.expected, seat(@day, @queues, timetable).runs)
+  }
+
+  OneWay { expected: way.expected, timetable, score }
+}
+
+// Travelers can't tell two buses of the same size apart.
+fn is_same_for_travelers(day: Day, a: [Run], b: [Run]) -> Bool {
+  if a.size != b.size { return false }
+  for at, run in a {
+    if run.trip != b[at].trip or day.buses[run.bus].seats != day.buses[b[at].bus].seats {
+      return false
+    }
+  }
+
+  true
+}
+
+// Makes a change, which names each bus at most once, if the buses can drive it and the score would
+// then be below `limit`. Returns whether it did.
+pub fn Draft.try_change(edit self, change: [Duty], limit: Score) -> Bool {
+  if not change.all(duty => can_drive(@day, @day.buses[duty.bus], duty.trips)) { return false }
+
+  var fleet_cost = @fleet_cost
+  for duty in change {
+    bus = @day.buses[duty.bus]
+    fleet_cost += duty_cost(@day, bus, duty.trips) - duty_cost(@day, bus, @duties[duty.bus])
+  }
+
+  outbound = @way_with(change, :outbound)
+  inbound = @way_with(change, :inbound)
+  score = total_score(outbound.score, inbound.score, fleet_cost)
+  if score >= limit { return false }
+
+  for duty in change { @duties[duty.bus] = duty.trips }
+  @ways = [outbound, inbound]
+  @fleet_cost = fleet_cost
+  @score = score
+  true
+}
+
+// Who rides on which of the draft's trips.
+pub fn Draft.seating(self) -> Seating {
+  seat(@day, @queues, @ways[0].timetable + @ways[1].timetable)
+}

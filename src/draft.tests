@@ -1,0 +1,28 @@
+import ./samples { express, express_back, small_day, stopping }
+
+const any_score = Score { unserved: Int.max_value() }
+
+test "a change is made only if it beats the limit" {
+  var draft = Draft(small_day())
+  expect draft.score.left_waiting == 97
+  expect draft.try_change([Duty { bus: 0, trips: [express(485)] }], draft.score)
+  expect draft.score.left_waiting == 47
+  expect not draft.try_change([Duty { bus: 0, trips: [express(486)] }], draft.score)
+  expect draft.duties[0] == [express(485)]
+}
+
+test "if one bus can't drive its part of a change, none of it is made" {
+  var draft = Draft(small_day())
+  too_tight = Duty { bus: 1, trips: [express(485), express_back(505)] }
+  expect not draft.try_change([Duty { bus: 0, trips: [express(485)] }, too_tight], any_score)
+  expect draft.duties.all(trips => trips.is_empty())
+}
+
+test "travelers wait for an express only if it overtakes the stopping bus" {
+  (express_leaves, on_express) = each((490, 50), (492, 45))
+  var draft = Draft(small_day())
+  expect draft.try_change([Duty { bus: 1, trips: [stopping(485)] }], any_score)
+  expect draft.try_change([Duty { bus: 0, trips: [express(express_leaves)] }], any_score)
+  run = draft.seating().runs.filter(each_run => each_run.bus == 0)[0]
+  expect run.rides[0].count == on_express
+}
