@@ -18,6 +18,8 @@ pub data Score {
 
 pub Score is Ordered
 
+pub fn Score.worse_by(self, minutes: Int) -> Score { Score { ..self, minutes: @minutes + minutes } }
+
 // The score of the travelers on these runs, out of `expected`. Time spent waiting for a bus counts
 // on top of the time that's lost, so a bus doesn't dawdle just because no train would be missed.
 pub fn score_travelers(day: Day, expected: Int, runs: [Run]) -> Score {

@@ -44,7 +44,8 @@ pub spec fn suits(day: Day, trip: Trip, ride: Ride) -> Bool {
 }
 
 pub spec fn is_within_capacity(day: Day, run: Run) -> Bool {
-  every leg in 0..day.line.stops.size - 1 { on_board(run.rides, leg) <= day.buses[run.bus].seats }
+  bus = day.buses.get(run.bus) else return false
+  every leg in 0..day.line.stops.size - 1 { on_board(run.rides, leg) <= bus.seats }
 }
 
 pub spec fn counts_everyone(day: Day, seating: Seating) -> Bool {

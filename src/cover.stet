@@ -1,0 +1,70 @@
+// Adds trips for the travelers who have no seat yet, and drops those that aren't worth running.
+import ./connections { ready_time }
+import ./day { Day }
+import ./draft { Draft, Duty }
+import ./duties { can_drive, earliest_after }
+import ./line { Service, Trip, direction_between }
+import ./score { Score, duty_cost }
+
+// The trip that would leave the group's stop just as it's ready, if this service can carry it.
+pub fn trip_to_meet(day: Day, group: Size, service: Service) -> Trip? {
+  flow = day.flow_of(group)
+  trip = Trip { direction: direction_between(flow.from, flow.to), service, leaves: 0 }
+  if not day.line.calls_at(trip, flow.from) or not day.line.calls_at(trip, flow.to) { return none }
+  ready = ready_time(day.groups[group].start, day.margin)
+  Trip { ..trip, leaves: ready - day.line.departure(trip, flow.from) }
+}
+
+// Goes through the day, and sends buses for each group until it's seated or no bus can come.
+pub fn add_trips(edit draft: Draft) {
+  var groups = List.filled_by(draft.day.groups.size, group => Size(group))
+  groups.sort_by(group => ready_time(draft.day.groups[group].start, draft.day.margin))
+  var left_waiting = draft.seating().left_waiting
+  for group in groups {
+    while left_waiting[group] > 0 {
+      // The new bus may fill up with others who'd have taken a later one, and so seat nobody more.
+      // It's kept anyway, since the next bus that's added then has room.
+      limit = Score { ..draft.score, minutes: Int.max_value() }
+      if not offers_for(draft, group).any(offer => draft.try_change([offer.duty], limit)) { break }
+      left_waiting = draft.seating().left_waiting
+    }
+  }
+}
+
+// A duty with one more trip in it. A lower rank is better.
+data Offer { duty: Duty, rank: (Int, Int, Int) }
+
+// Every bus that could fetch the group: the quickest first, then the cheapest, then the largest.
+fn offers_for(draft: Draft, group: Size) -> List<Offer> {
+  day = draft.day
+  var offers = List<Offer>()
+  for wanted in Service.all.filter_map(service => trip_to_meet(day, group, service)) {
+    for at, bus in day.buses {
+      trips = draft.duties[at]
+      for gap in 0..=trips.size {
+        leaves = max(wanted.leaves, earliest_after(day, bus, trips[..gap], wanted))
+        if leaves > wanted.leaves + day.max_wait { continue }
+        var longer = copy trips
+        longer.insert(gap, Trip { ..wanted, leaves })
+        if not can_drive(day, bus, longer) { continue }
+        cost = duty_cost(day, bus, longer) - duty_cost(day, bus, trips)
+        rank = (day.line.finish(longer[gap]), cost, -bus.seats)
+        offers.push(Offer { duty: Duty { bus: at, trips: longer }, rank })
+      }
+    }
+  }
+
+  offers.sort_by(offer => offer.rank)
+  offers
+}
+
+// Drops each trip that the plan is at least as good without.
+pub fn drop_spare_trips(edit draft: Draft) {
+  for bus in 0..draft.duties.size {
+    for at in reverse 0..draft.duties[bus].size {
+      var trips = draft.duties[bus]
+      _ = trips.remove(at)
+      _ = draft.try_change([Duty { bus, trips }], draft.score.worse_by(1))
+    }
+  }
+}

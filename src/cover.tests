@@ -1,0 +1,36 @@
+import ./samples { express, small_day, stopping }
+
+test "a trip is timed to meet a train, or to pass a stop as its travelers get there" {
+  day = small_day()
+  expect trip_to_meet(day, 0, :express) == express(485)
+  expect trip_to_meet(day, 3, :stopping) == stopping(479)
+  expect trip_to_meet(day, each(2, 3), :express) is none
+}
+
+test "a crowded arrival gets as many buses as it needs, or as there are" {
+  (crowd, buses, left) = each((30, 1, 0), (51, 2, 0), (80, 2, 0), (81, 2, 1))
+  var day = small_day()
+  day.groups.truncate(1)
+  day.groups[0].count = crowd
+  var draft = Draft(day)
+  add_trips(edit draft)
+  expect draft.duties.flat_map(trips => trips) == List.filled(buses, express(485))
+  expect draft.score.left_waiting == left
+}
+
+test "a bus that can't be on time comes as soon as it can, within the longest wait" {
+  (available_from, trips) = each((510, 1), (511, 0))
+  var day = small_day()
+  day.groups.truncate(1)
+  for edit bus in day.buses { bus.from = available_from }
+  var draft = Draft(day)
+  add_trips(edit draft)
+  expect draft.duties == [[], List.filled(trips, express(515))]
+}
+
+test "a trip that nobody needs is dropped, and one that somebody needs is kept" {
+  var draft = Draft(small_day())
+  expect draft.try_change([Duty { bus: 0, trips: [express(485), express(600)] }], draft.score)
+  drop_spare_trips(edit draft)
+  expect draft.duties[0] == [express(485)]
+}

@@ -1,0 +1,47 @@
+// A finished plan. Every page is printed from one of these.
+import ./cover
+import ./day { Day }
+import ./draft { Draft }
+import ./duties { is_drivable }
+import ./line { Trip }
+import ./seating { Run, Seating, counts_everyone, is_within_capacity, suits }
+
+pub type Plan {
+  pub readonly day: Day,
+  pub readonly duties: List<List<Trip>>,  // one for each of the day's buses
+  pub readonly seating: Seating,
+}
+  // Each bus can reach its next trip before that trip leaves.
+  claim @duties.size == @day.buses.size
+  claim every bus, trips in @duties { is_drivable(@day, @day.buses[bus], trips) }
+  // Every expected traveler is seated or counted as left waiting.
+  claim counts_everyone(@day, @seating)
+  // No bus exceeds its capacity.
+  claim every run in @seating.runs { is_within_capacity(@day, run) }
+  // Nobody is seated on a bus that they can't catch, or that doesn't take them where they're going.
+  claim every run in @seating.runs {
+    every ride in run.rides { suits(@day, run.trip, ride) }
+  }
+
+pub fn plan_day(take day: Day) -> Plan {
+  var draft = Draft(day)
+  cover.add_trips(edit draft)
+  cover.drop_spare_trips(edit draft)
+  Plan(draft)
+}
+
+pub fn Plan.new(draft: Draft) -> Plan {
+  plan = Plan { day: draft.day, duties: draft.duties, seating: draft.seating() }
+  for bus, trips in plan.duties {
+    if plan.runs_of(bus).map(run => run.trip) != trips {
+      panic("travelers are seated on exactly the trips that are in the duties")
+    }
+  }
+
+  plan
+}
+
+// One bus's trips with their travelers, in the order in which it drives them.
+pub fn Plan.runs_of(self, bus: Size) -> List<Run> {
+  @seating.runs.filter(run => run.bus == bus).sorted_by(run => run.trip.leaves)
+}
