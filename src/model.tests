@@ -1,0 +1,115 @@
+// A slow, plain reading of the rules in README.md. It works from the file's own names and numbers,
+// one traveler at a time, and calls none of the planner's code.
+import ./day_file { BusEntry, DayFile }
+import ./line { Trip }
+
+pub fn road_minutes(file: DayFile, from: Str, to: Str) -> Int {
+  var roads = List<(Text, Text, Int)>()
+  for road in file.roads {
+    roads.push((road.from, road.to, road.minutes))
+    roads.push((road.to, road.from, road.minutes_back else road.minutes))
+  }
+
+  if roads.first_where(road => road.0 == from and road.1 == to) is some(given) { return given.2 }
+
+  var best = Map<Text, Int>()
+  best[from] = 0
+  for _ in file.roads {
+    for (start, end, minutes) in roads {
+      total = minutes + (best.get(start) else continue)
+      best[end] = min(total, best.get(end) else total)
+    }
+  }
+
+  best[to]
+}
+
+pub data Call { stop: Text, arrives: Int, leaves: Int }
+
+pub fn calls(file: DayFile, trip: Trip) -> List<Call> {
+  var stops = file.stops.map(stop => Text(stop.name))
+  if trip.service is :express { stops.remove_range(1, stops.size - 1) }
+  if trip.direction is :inbound { stops.reverse() }
+  var made: List<Call> = [Call { stop: stops[0], arrives: trip.leaves, leaves: trip.leaves }]
+  for at in 1..stops.size {
+    arrives = made[at - 1].leaves + road_minutes(file, stops[at - 1], stops[at])
+    made.push(Call { stop: stops[at], arrives, leaves: arrives + file.dwell })
+  }
+
+  made
+}
+
+// Follows a bus through its day.
+pub fn is_never_late(file: DayFile, bus: BusEntry, trips: [Trip]) -> Bool {
+  var place = Text(bus.depot), now = bus.from.minute
+  for trip in trips {
+    stops = calls(file, trip)
+    if now + road_minutes(file, place, stops[0].stop) + file.turnaround > trip.leaves {
+      return false
+    }
+
+    place = stops[stops.size - 1].stop
+    now = stops[stops.size - 1].arrives
+  }
+
+  now + road_minutes(file, place, bus.depot) <= bus.until.minute
+}
+
+// `flow` is a position in the file's travelers, and `run` one in the list that `travel` is given.
+pub data Traveler { flow: Int, sets_out: Int, ready: Int, run: Int? = none }
+
+// In the order in which they queue.
+fn everyone(file: DayFile) -> List<Traveler> {
+  var travelers = List<Traveler>()
+  for flow, entry in file.travelers {
+    stop = file.stops[position(file, entry.from)]
+    for train in stop.arrivals {
+      sets_out = train.time.minute
+      ready = sets_out + stop.walks[train.platform] + file.margin
+      travelers.grow_by(entry.off_trains.get(train.train) else 0, Traveler {
+        flow,
+        sets_out,
+        ready,
+      })
+    }
+
+    for time, count in entry.at_stop {
+      travelers.grow_by(count, Traveler { flow, sets_out: time.minute, ready: time.minute })
+    }
+  }
+
+  travelers.sorted_by(traveler => {
+    entry = file.travelers[traveler.flow]
+    (traveler.ready, (position(file, entry.to) - position(file, entry.from)).abs())
+  })
+}
+
+pub fn position(file: DayFile, stop: Str) -> Int {
+  file.stops.find_where(entry => entry.name == stop) else panic("it's one of the stops")
+}
+
+// Drives each trip, with that many seats, and says which of them each traveler ends up on.
+pub fn travel(file: DayFile, runs: [(Trip, Int)]) -> List<Traveler> {
+  var travelers = everyone(file)
+  for run, (trip, seats) in runs {
+    stops = calls(file, trip)
+    var going_to = List<Text>()
+    for at, call in stops {
+      going_to.retain(stop => stop != call.stop)
+      for edit traveler in travelers {
+        entry = file.travelers[traveler.flow]
+        is_here = traveler.run is none
+          and entry.from == call.stop
+          and 0 <= call.leaves - traveler.ready <= file.max_wait
+        if is_here
+            and going_to.size < seats
+            and stops[at + 1..].any(later => later.stop == entry.to) {
+          traveler.run = run
+          going_to.push(entry.to)
+        }
+      }
+    }
+  }
+
+  travelers
+}

@@ -1,0 +1,91 @@
+// Small, crowded days with odd roads and too few buses, made from a seed.
+import random
+import time
+import ./clock { ClockTime }
+import ./day_file {
+  ArrivalEntry, BusEntry, DayFile, DepartureEntry, FlowEntry, RoadEntry, StopEntry,
+}
+
+// Everything happens in the few hours after `start`.
+type Maker { rng: random.Rng, start: Int }
+
+pub fn random_file(seed: u64) -> DayFile {
+  var maker = Maker { rng: random.new(seed), start: 0 }
+  maker.start = [0, 8 * 60, 22 * 60][maker.rng.below(3)]
+  last = maker.rng.between(1, 4)
+  DayFile {
+    date: time.Date.of(2027, 3, 13) else panic("that's a date"),
+    stops: List.filled_by(last + 1, at => {
+      if at == 0 or at == last { maker.end_station(at) } else { StopEntry { name: "S{at}" } }
+    }),
+    roads: maker.roads(last),
+    buses: List.filled_by(maker.rng.below(7), number => maker.bus(number, last)),
+    travelers: List.filled_by(maker.rng.below(8), _ => maker.flow(last)),
+    margin: maker.rng.below(5),
+    turnaround: maker.rng.below(6),
+    dwell: maker.rng.below(3),
+    max_wait: maker.rng.below(6) * 10,
+    bus_minute_cost: maker.rng.below(3) * 10,
+  }
+}
+
+fn Maker.time(edit self, earliest: Int, latest: Int) -> ClockTime {
+  ClockTime { minute: @start + @rng.between(earliest, latest) }
+}
+
+// The last train is late enough for every journey by rail, though not always for one by bus.
+fn Maker.end_station(edit self, at: Int) -> StopEntry {
+  StopEntry {
+    name: "S{at}",
+    walks: Map.of_pairs([("0", @rng.below(4)), ("1", @rng.below(12))]),
+    arrivals: List.filled_by(4, number => ArrivalEntry {
+      train: "A{number}",
+      time: @time(0, 120),
+      platform: "{@rng.below(2)}",
+      from: "Far",
+    }),
+    departures: List.filled_by(6, number => DepartureEntry {
+      train: "D{number}",
+      time: if number == 0 { @time(140, 200) } else { @time(0, 160) },
+      platform: "{@rng.below(2)}",
+      to: if number < 4 { "Far" } else { "Near" },
+    }),
+  }
+}
+
+fn Maker.roads(edit self, last: Int) -> List<RoadEntry> {
+  var roads = List<RoadEntry>()
+  for from in 0..last {
+    for to in from + 1..=last {
+      if to > from + 1 and @rng.chance(0.5) { continue }
+      var road = RoadEntry { from: "S{from}", to: "S{to}", minutes: @rng.between(1, 20) }
+      if @rng.chance(0.5) { road.minutes_back = @rng.between(1, 20) }
+      roads.push(road)
+    }
+  }
+
+  roads
+}
+
+fn Maker.bus(edit self, number: Int, last: Int) -> BusEntry {
+  BusEntry {
+    name: "B{number}",
+    seats: @rng.between(1, 4) * 5,
+    depot: "S{@rng.between(0, last)}",
+    from: @time(0, 40),
+    until: @time(80, 300),
+  }
+}
+
+fn Maker.flow(edit self, last: Int) -> FlowEntry {
+  from = @rng.between(0, last)
+  to = (from + @rng.between(1, last)) % (last + 1)
+  var flow = FlowEntry { from: "S{from}", to: "S{to}", rail_minutes: @rng.between(1, 20) }
+  if (to == 0 or to == last) and @rng.chance(0.5) { flow.onward_to = "Far" }
+  for _ in 0..@rng.below(4) { flow.at_stop[@time(0, 120)] = @rng.below(12) }
+  if from == 0 or from == last {
+    for _ in 0..@rng.below(4) { flow.off_trains["A{@rng.below(4)}"] = @rng.below(40) }
+  }
+
+  flow
+}
