@@ -15,10 +15,16 @@ pub fn trip_to_meet(day: Day, group: Size, service: Service) -> Trip? {
   Trip { ..trip, leaves: ready - day.line.departure(trip, flow.from) }
 }
 
+// Among groups that are ready at once, those who need a stopping bus come first. It can carry the
+// others too, while expresses could use up the last buses.
+fn urgency(day: Day, group: Size) -> (Int, Bool) {
+  (ready_time(day.groups[group].start, day.margin), trip_to_meet(day, group, :express) is not none)
+}
+
 // Goes through the day, and sends buses for each group until it's seated or no bus can come.
 pub fn add_trips(edit draft: Draft) {
   var groups = List.filled_by(draft.day.groups.size, group => Size(group))
-  groups.sort_by(group => ready_time(draft.day.groups[group].start, draft.day.margin))
+  groups.sort_by(group => urgency(draft.day, group))
   var left_waiting = draft.seating().left_waiting
   for group in groups {
     while left_waiting[group] > 0 {

@@ -1,7 +1,10 @@
 // Days for the other tests to share.
 import ./day { Day }
+import ./draft { Draft, Duty }
 import ./input
 import ./line { Trip }
+import ./plan { Plan }
+import ./score { Score }
 
 // An express takes 20 minutes. A stopping bus takes 26, and stands at Berg for one of them.
 pub const small_file = `
@@ -53,3 +56,13 @@ pub fn express(leaves: Int) -> Trip { Trip { direction: :outbound, service: :exp
 pub fn stopping(leaves: Int) -> Trip { Trip { ..express(leaves), service: :stopping } }
 
 pub fn express_back(leaves: Int) -> Trip { Trip { ..express(leaves), direction: :inbound } }
+
+// A plan in which each bus has the given trips.
+pub fn plan_with(day: Day, duties: List<List<Trip>>) -> Plan {
+  var draft = Draft(day)
+  for bus, trips in duties {
+    expect draft.try_change([Duty { bus, trips }], Score { unserved: Int.max_value() })
+  }
+
+  Plan(draft)
+}

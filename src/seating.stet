@@ -10,6 +10,18 @@ pub data Ride { group: Size, from: Stop, to: Stop, count: Headcount }
 // A trip with the bus that drives it, and the travelers on it.
 pub data Run { bus: Size, trip: Trip, rides: List<Ride> = [] }
 
+// The most travelers who are on the bus at once.
+pub fn Run.most_on_board(self) -> Int {
+  var most = 0
+  for ride in @rides {
+    leg = min(ride.from, ride.to)
+    sharing = @rides.filter(other => min(other.from, other.to) <= leg < max(other.from, other.to))
+    most = max(most, sharing.sum(other => other.count))
+  }
+
+  most
+}
+
 // `left_waiting` has a count for each of the day's groups.
 pub data Seating { runs: List<Run>, left_waiting: List<Headcount> }
 

@@ -1,0 +1,85 @@
+// The planner's own page: the totals, whom the plan lets down, and every trip with its bus.
+import ./clock { show_time }
+import ./day { Day }
+import ./journeys { extra_minutes }
+import ./page
+import ./plan { Plan }
+
+// How many of each group are seated, but get there too late for their last train.
+fn missing_last_train(plan: Plan) -> List<Int> {
+  var counts = List.filled(plan.day.groups.size, 0)
+  for run in plan.seating.runs {
+    for ride in run.rides {
+      if extra_minutes(plan.day, run.trip, ride) is none { counts[ride.group] += ride.count }
+    }
+  }
+
+  counts
+}
+
+// A line for whoever runs the command, unless everyone gets where they're going.
+pub fn warning(plan: Plan) -> Text? {
+  left_waiting = plan.seating.left_waiting.sum()
+  too_late = missing_last_train(plan).sum()
+  if left_waiting == 0 and too_late == 0 { return none }
+  "{left_waiting.with_noun("traveler")} left waiting, and {too_late} too late for the last train"
+}
+
+pub fn summary_page(plan: Plan) -> Text {
+  page.heading(plan.day, "PLAN")
+    + totals(plan)
+    + group_table(plan.day, "Left waiting", plan.seating.left_waiting.map(count => Int(count)))
+    + group_table(plan.day, "Too late for the last train", missing_last_train(plan))
+    + trip_table(plan)
+}
+
+fn totals(plan: Plan) -> Text {
+  runs = plan.seating.runs
+  expected = plan.day.groups.sum(group => group.count)
+  seated = runs.sum(run => run.rides.sum(ride => ride.count))
+  expresses = runs.count(run => run.trip.service is :express)
+  """
+
+    Travelers: {expected} expected, {seated} seated, {plan.seating.left_waiting.sum()} left waiting
+    Trips:     {expresses} express, {runs.size - expresses} stopping
+    Buses:     {plan.duties.count(trips => not trips.is_empty())} of {plan.day.buses.size} used
+
+    """
+}
+
+// Lists the groups whose count isn't zero.
+fn group_table(day: Day, title: Str, counts: [Int]) -> Text {
+  var rows = List<List<Text>>()
+  for at, count in counts {
+    if count == 0 { continue }
+    flow = day.flow_of(at)
+    start = match day.groups[at].start {
+      :off_train(train) => "{show_time(train.time)} off {train.name}"
+      :at_stop(time) => "{show_time(time)} at the stop"
+    }
+
+    rows.push(["{count}", day.line.stops[flow.from], start, page.destination_name(day, flow)])
+  }
+
+  if rows.is_empty() { "" } else { page.columns([title, "From", "Time", "To"], rows, [:right]) }
+}
+
+fn trip_table(plan: Plan) -> Text {
+  day = plan.day
+  runs = plan.seating.runs.sorted_by(run => (Int(run.trip.direction), run.trip.leaves))
+  var rows = List<List<Text>>()
+  for run in runs {
+    bus = day.buses[run.bus]
+    rows.push([
+      show_time(run.trip.leaves),
+      page.origin_name(day, run.trip),
+      show_time(day.line.finish(run.trip)),
+      page.terminus_name(day, run.trip),
+      run.trip.service.title,
+      bus.name,
+      "{run.most_on_board()} of {bus.seats}",
+    ])
+  }
+
+  page.columns(["Leaves", "From", "Arrives", "To", "Service", "Bus", "Seats taken"], rows, [])
+}

@@ -1,0 +1,26 @@
+import ./samples { express, plan_with, small_day, stopping }
+
+test "the summary accounts for everyone, and lists each trip" {
+  plan = plan_with(small_day(), [[express(518)], [stopping(485)]])
+  expect summary_page(plan) == """
+    PLAN
+    No trains between Aal and Cuijk, Saturday 2027-03-13
+    ====================================================
+
+    Travelers: 97 expected, 52 seated, 45 left waiting
+    Trips:     1 express, 1 stopping
+    Buses:     2 of 2 used
+
+    Left waiting  From  Time            To
+              45  Aal   08:00 off IC 1  Zuid via Cuijk
+
+    Too late for the last train  From  Time            To
+                             10  Aal   08:30 off IC 3  Zuid via Cuijk
+
+    Leaves  From  Arrives  To     Service   Bus  Seats taken
+    08:05   Aal   08:31    Cuijk  Stopping  B2   30 of 30
+    08:38   Aal   08:58    Cuijk  Express   B1   10 of 50
+
+    """
+  expect warning(plan) == "45 travelers left waiting, and 10 too late for the last train"
+}
