@@ -50,6 +50,7 @@ pub data Day {
   max_wait: Minutes,    // a traveler with no seat after this long is left waiting
   // A minute of driving has to save travelers this many minutes in all.
   bus_minute_cost: Minutes,
+  search_tries: Int,  // how many changes the planner tries
 }
 
 pub fn Day.flow_of(self, group: Size) -> read Flow { @flows[@groups[group].flow] }

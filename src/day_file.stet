@@ -22,6 +22,7 @@ pub data DayFile {
   dwell: Minutes = 1,
   max_wait: Minutes = 30,
   bus_minute_cost: Minutes = 10,
+  search_tries: u32 = 200_000,
 }
 
 pub DayFile is Json

@@ -34,6 +34,7 @@ pub fn build_day(file: DayFile) -> Day {
     turnaround: file.turnaround,
     max_wait: file.max_wait,
     bus_minute_cost: file.bus_minute_cost,
+    search_tries: file.search_tries,
   }
 
   for station, entry in file.stops { add_trains(edit day, station, entry) }

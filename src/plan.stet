@@ -4,6 +4,7 @@ import ./day { Day }
 import ./draft { Draft }
 import ./duties { is_drivable }
 import ./line { Trip }
+import ./search
 import ./seating { Run, Seating, counts_everyone, is_within_capacity, suits }
 
 pub type Plan {
@@ -23,10 +24,14 @@ pub type Plan {
     every ride in run.rides { suits(@day, run.trip, ride) }
   }
 
-pub fn plan_day(take day: Day) -> Plan {
+// With no ports there's no clock and no chance, so the same day always gets the same plan.
+pub fn plan_day(take day: Day) -> Plan uses nothing {
   var draft = Draft(day)
   cover.add_trips(edit draft)
+  search.improve(edit draft)
+  cover.add_trips(edit draft)  // The search may have freed a bus.
   cover.drop_spare_trips(edit draft)
+  search.bring_forward(edit draft)
   Plan(draft)
 }
 

@@ -26,6 +26,7 @@ pub fn random_file(seed: u64) -> DayFile {
     dwell: maker.rng.below(3),
     max_wait: maker.rng.below(6) * 10,
     bus_minute_cost: maker.rng.below(3) * 10,
+    search_tries: u32(maker.rng.below(3) * 500),
   }
 }
 

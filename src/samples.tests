@@ -45,7 +45,8 @@ pub const small_file = `
        "off_trains": {"IC 1": 60, "IC 3": 10}},
       {"from": "Aal", "to": "Berg", "rail_minutes": 5, "off_trains": {"IC 1": 15}},
       {"from": "Berg", "to": "Cuijk", "rail_minutes": 7, "at_stop": {"08:10": 12, "09:10": 0}}
-    ]
+    ],
+    "search_tries": 2000
   }
   `
 

@@ -5,9 +5,6 @@ import ./journeys { extra_minutes, wait_minutes }
 import ./line { Trip }
 import ./seating { Run }
 
-// Calling a bus out counts as this much driving, so that one isn't used for a trifle.
-const call_out_minutes = 60
-
 // A lower score is better, and an earlier field outweighs any amount of a later one. So no saving
 // of time or of buses makes up for a traveler who doesn't get there.
 pub data Score {
@@ -37,8 +34,11 @@ pub fn score_travelers(day: Day, expected: Int, runs: [Run]) -> Score {
   score
 }
 
+// Calling a bus out counts as driving: an hour for one trip, rising toward four for a full day. A
+// flat charge would give the search no reward for emptying a short duty one trip at a time.
+fn call_out_minutes(trip_count: Size) -> Int { 240 * trip_count / (trip_count + 3) }
+
 // What one bus's duty costs, in traveler minutes.
 pub fn duty_cost(day: Day, bus: Bus, trips: [Trip]) -> Int {
-  if trips.is_empty() { return 0 }
-  (call_out_minutes + driving_minutes(day, bus, trips)) * day.bus_minute_cost
+  (call_out_minutes(trips.size) + driving_minutes(day, bus, trips)) * day.bus_minute_cost
 }

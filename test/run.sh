@@ -20,8 +20,8 @@ expect_text() {
 
 example=$(dirname "$0")/../examples/zwolle-deventer.json
 
-expect_exit 1 "$PROGRAM" "$example"
-expect_text out '700 expected, 694 seated, 6 left waiting'
+expect_exit 0 "$PROGRAM" "$example"
+expect_text out '700 expected, 700 seated, 0 left waiting'
 
 expect_exit 2 "$PROGRAM" missing
 expect_text err 'no such file or folder'

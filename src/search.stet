@@ -1,0 +1,40 @@
+// Improves a draft by threshold accepting: it takes any random change that costs no more than an
+// allowance, which shrinks to nothing. It never takes one that lets more travelers down.
+import random
+import ./draft { Draft, Duty }
+import ./moves
+
+// The seed is fixed, and scores are whole numbers, so a file gives the same plan on every machine.
+const seed = 1
+
+// Every trip that's shaken loose needs tries to settle again, so the first allowance depends on how
+// many there are for each. Both numbers were found by trying days of 15 to 250 trips.
+const max_allowance = 2000
+const tries_per_minute_allowed = 8
+
+pub fn improve(edit draft: Draft) {
+  if draft.duties.is_empty() or draft.day.groups.is_empty() { return }
+
+  tries = draft.day.search_tries
+  tries_per_trip = tries / (draft.duties.sum(trips => trips.size) + 1)
+  first_allowance = min(tries_per_trip / tries_per_minute_allowed, max_allowance)
+  var rng = random.new(seed)
+  for tries_left in reverse 0..tries {
+    change = moves.propose(draft, edit rng) else continue
+    allowance = first_allowance * tries_left / tries * tries_left / tries
+    _ = draft.try_change(change, draft.score.worse_by(allowance + 1))
+  }
+}
+
+// Moves each trip earlier for as long as that helps, since random changes leave some a little late.
+pub fn bring_forward(edit draft: Draft) {
+  for bus in 0..draft.duties.size {
+    for at in 0..draft.duties[bus].size {
+      loop {
+        var trips = draft.duties[bus]
+        trips[at].leaves -= 1
+        if not draft.try_change([Duty { bus, trips }], draft.score) { break }
+      }
+    }
+  }
+}

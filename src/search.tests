@@ -1,0 +1,36 @@
+import ./cover
+import ./input { build_day }
+import ./random_days { random_file }
+import ./samples { express, small_day, stopping }
+import ./score { duty_cost, score_travelers }
+
+test "the search finds that one of two expresses has to be a stopping bus" {
+  var draft = Draft(small_day())
+  for bus in 0..2 {
+    expect draft.try_change([Duty { bus, trips: [express(485)] }], draft.score)
+  }
+
+  expect draft.score.left_waiting == 37
+  improve(edit draft)
+  expect draft.score.left_waiting == 0
+}
+
+test "a late trip is brought forward to meet its train, and no further" {
+  var draft = Draft(small_day())
+  expect draft.try_change([Duty { bus: 0, trips: [stopping(493)] }], draft.score)
+  bring_forward(edit draft)
+  expect draft.duties[0] == [stopping(485)]
+}
+
+test "the search lets no more travelers down, and keeps its running score true" (day_seed: u64) {
+  day = build_day(random_file(day_seed))
+  var draft = Draft(day)
+  cover.add_trips(edit draft)
+  unserved = draft.score.unserved
+  improve(edit draft)
+  expect draft.score.unserved <= unserved
+
+  var afresh = score_travelers(day, day.groups.sum(group => group.count), draft.seating().runs)
+  for bus, trips in draft.duties { afresh.minutes += duty_cost(day, day.buses[bus], trips) }
+  expect draft.score == afresh
+}
