@@ -1,8 +1,9 @@
-// Adds trips for the travelers who have no seat yet, and drops those that aren't worth running.
-import ./connections { ready_time }
+// Adds trips for the travelers who still need one, and drops those that aren't worth running.
+import ./connections { first_catchable, ready_time }
 import ./day { Day }
 import ./draft { Draft, Duty }
 import ./duties { can_drive, earliest_after }
+import ./journeys { missing_last_train }
 import ./line { Service, Trip, direction_between }
 import ./score { Score, duty_cost }
 
@@ -21,24 +22,51 @@ fn urgency(day: Day, group: Size) -> (Int, Bool) {
   (ready_time(day.groups[group].start, day.margin), trip_to_meet(day, group, :express) is not none)
 }
 
-// Goes through the day, and sends buses for each group until it's seated or no bus can come.
+// What some of a group still lack.
+type Need = nothing | seat | last_train
+
+fn needs_of(draft: Draft) -> List<Need> {
+  seating = draft.seating()
+  too_late = missing_last_train(draft.day, seating.runs)
+  List.filled_by(draft.day.groups.size, group => {
+    if seating.left_waiting[group] > 0 { return Need.seat }
+    if too_late[group] > 0 { Need.last_train } else { Need.nothing }
+  })
+}
+
+fn catches_a_train(day: Day, group: Size, trip: Trip) -> Bool {
+  flow = day.flow_of(group)
+  flow.onward is some(onward)
+    and first_catchable(onward.trains, day.margin, day.line.arrival(trip, flow.to)) is not none
+}
+
+// Goes through the day, and sends buses for each group until it needs nothing or no bus can help.
 pub fn add_trips(edit draft: Draft) {
   var groups = List.filled_by(draft.day.groups.size, group => Size(group))
   groups.sort_by(group => urgency(draft.day, group))
-  var left_waiting = draft.seating().left_waiting
+  var needs = needs_of(draft)
   for group in groups {
-    while left_waiting[group] > 0 {
-      // The new bus may fill up with others who'd have taken a later one, and so seat nobody more.
-      // It's kept anyway, since the next bus that's added then has room.
-      limit = Score { ..draft.score, minutes: Int.max_value() }
-      if not offers_for(draft, group).any(offer => draft.try_change([offer.duty], limit)) { break }
-      left_waiting = draft.seating().left_waiting
+    while needs[group] is not :nothing and send_bus(edit draft, group, needs[group]) {
+      needs = needs_of(draft)
     }
   }
 }
 
+// Returns whether a bus was found.
+fn send_bus(edit draft: Draft, group: Size, need: Need) -> Bool {
+  // The new bus may fill up with others who'd have taken a later one, and so help nobody more. It's
+  // kept anyway, since the next bus that's added then has room.
+  limit = Score { ..draft.score, minutes: Int.max_value() }
+  for offer in offers_for(draft, group) {
+    if need is :last_train and not catches_a_train(draft.day, group, offer.trip) { continue }
+    if draft.try_change([offer.duty], limit) { return true }
+  }
+
+  false
+}
+
 // A duty with one more trip in it. A lower rank is better.
-data Offer { duty: Duty, rank: (Int, Int, Int) }
+data Offer { trip: Trip, duty: Duty, rank: (Int, Int, Int) }
 
 // Every bus that could fetch the group: the quickest first, then the cheapest, then the largest.
 fn offers_for(draft: Draft, group: Size) -> List<Offer> {
@@ -55,7 +83,7 @@ fn offers_for(draft: Draft, group: Size) -> List<Offer> {
         if not can_drive(day, bus, longer) { continue }
         cost = duty_cost(day, bus, longer) - duty_cost(day, bus, trips)
         rank = (day.line.finish(longer[gap]), cost, -bus.seats)
-        offers.push(Offer { duty: Duty { bus: at, trips: longer }, rank })
+        offers.push(Offer { trip: longer[gap], duty: Duty { bus: at, trips: longer }, rank })
       }
     }
   }

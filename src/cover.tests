@@ -34,3 +34,16 @@ test "a trip that nobody needs is dropped, and one that somebody needs is kept" 
   drop_spare_trips(edit draft)
   expect draft.duties[0] == [express(485)]
 }
+
+test "travelers who'd miss their last train get another bus, if one can make it" {
+  (available_from, trips) = each((509, 1), (510, 0))
+  var day = small_day()
+  day.groups.truncate(1)
+  day.groups[0].count = 20
+  day.buses[1].from = available_from
+  var draft = Draft(day)
+  expect draft.try_change([Duty { bus: 0, trips: [stopping(515)] }], draft.score)
+  add_trips(edit draft)
+  expect draft.duties[1] == List.filled(trips, express(514))
+  expect draft.score.unserved == 20 - 20 * trips
+}

@@ -1,26 +1,14 @@
 // The planner's own page: the totals, whom the plan lets down, and every trip with its bus.
 import ./clock { show_time }
 import ./day { Day }
-import ./journeys { extra_minutes }
+import ./journeys { missing_last_train }
 import ./page
 import ./plan { Plan }
-
-// How many of each group are seated, but get there too late for their last train.
-fn missing_last_train(plan: Plan) -> List<Int> {
-  var counts = List.filled(plan.day.groups.size, 0)
-  for run in plan.seating.runs {
-    for ride in run.rides {
-      if extra_minutes(plan.day, run.trip, ride) is none { counts[ride.group] += ride.count }
-    }
-  }
-
-  counts
-}
 
 // A line for whoever runs the command, unless everyone gets where they're going.
 pub fn warning(plan: Plan) -> Text? {
   left_waiting = plan.seating.left_waiting.sum()
-  too_late = missing_last_train(plan).sum()
+  too_late = missing_last_train(plan.day, plan.seating.runs).sum()
   if left_waiting == 0 and too_late == 0 { return none }
   "{left_waiting.with_noun("traveler")} left waiting, and {too_late} too late for the last train"
 }
@@ -29,7 +17,11 @@ pub fn summary_page(plan: Plan) -> Text {
   page.heading(plan.day, "PLAN")
     + totals(plan)
     + group_table(plan.day, "Left waiting", plan.seating.left_waiting.map(count => Int(count)))
-    + group_table(plan.day, "Too late for the last train", missing_last_train(plan))
+    + group_table(
+      plan.day,
+      "Too late for the last train",
+      missing_last_train(plan.day, plan.seating.runs),
+    )
     + trip_table(plan)
 }
 
