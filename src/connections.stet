@@ -18,6 +18,10 @@ pub fn ready_time(start: Start, margin: Minutes) -> Int {
   }
 }
 
+pub fn can_catch(train: Train, margin: Minutes, bus_arrives: Int) -> Bool {
+  bus_arrives + train.walk + margin <= train.time
+}
+
 // The first of these departures that can be caught from a bus.
 pub fn first_catchable(trains: [Train], margin: Minutes, bus_arrives: Int) -> read Train? {
   // Nobody has to hurry for it, and nobody is told that there's no train when they could catch one.
@@ -29,5 +33,5 @@ pub fn first_catchable(trains: [Train], margin: Minutes, bus_arrives: Int) -> re
     every train in trains { train.time - bus_arrives < train.walk + margin }
   }
 
-  trains.first_where(train => bus_arrives + train.walk + margin <= train.time)
+  trains.first_where(train => can_catch(train, margin, bus_arrives))
 }

@@ -1,0 +1,82 @@
+// What a stop's poster advertises: each departure, and the trains that it connects with.
+import ./connections { can_catch, ready_after }
+import ./day { Day, Train }
+import ./line { Direction, Stop, Trip }
+import ./plan { Plan }
+
+// Buses that make the same trip together are one departure.
+pub data Departure { trip: Trip, buses: Size, from_trains: List<Train>, onward_trains: List<Train> }
+
+// The train really arrives at this stop, and the bus leaves after the full walk and margin.
+spec fn connects_from(day: Day, train: Train, trip: Trip, stop: Stop) -> Bool {
+  day.arrivals.has(train)
+    and train.station == stop
+    and day.line.departure(trip, stop) - train.time >= train.walk + day.margin
+}
+
+// The train really leaves from where the bus ends, after the full walk and margin.
+spec fn connects_to(day: Day, trip: Trip, train: Train) -> Bool {
+  day.departures.has(train)
+    and train.station == day.line.terminus(trip.direction)
+    and train.time - day.line.finish(trip) >= train.walk + day.margin
+}
+
+// The departures from a stop in one direction, in order of time.
+pub fn departures_from(plan: Plan, stop: Stop, direction: Direction) -> List<Departure> {
+  // A connection is advertised only if it allows the full walking time and margin.
+  claim every departure in result {
+    every train in departure.from_trains { connects_from(plan.day, train, departure.trip, stop) }
+  }
+
+  claim every departure in result {
+    every train in departure.onward_trains { connects_to(plan.day, departure.trip, train) }
+  }
+
+  day = plan.day
+  var trips = plan.duties.flat_map(duty => duty)
+  trips.retain(trip => trip.direction == direction and day.line.calls_at(trip, stop))
+  trips.sort_by(trip => (trip.leaves, Int(trip.service)))
+  var departures = List<Departure>()
+  for together in trips.chunks_by(trip => trip) {
+    trip = together[0]
+    previous = departures.last_where(earlier => earlier.trip.service == trip.service)?.trip
+    departures.push(Departure {
+      trip,
+      buses: together.size,
+      from_trains: feeders(day, trip, stop, previous),
+      onward_trains: onward_trains(day, trip),
+    })
+  }
+
+  departures
+}
+
+// The trains for which this is the first bus of its service, unless the wait is too long.
+fn feeders(day: Day, trip: Trip, stop: Stop, previous: Trip?) -> List<Train> {
+  claim every train in result { connects_from(day, train, trip, stop) }
+
+  leaves = day.line.departure(trip, stop)
+  var earliest = leaves - day.max_wait
+  if previous is some(earlier) {
+    earliest = max(earliest, day.line.departure(earlier, stop) + 1)
+  }
+
+  day.arrivals.filter(
+    train => train.station == stop and earliest <= ready_after(train, day.margin) <= leaves
+  )
+}
+
+// For each destination, the first train that can be caught at the end of the trip.
+fn onward_trains(day: Day, trip: Trip) -> List<Train> {
+  claim every train in result { connects_to(day, trip, train) }
+
+  terminus = day.line.terminus(trip.direction)
+  arrives = day.line.finish(trip)
+  var trains = List<Train>()
+  for train in day.departures {
+    if train.station != terminus or not can_catch(train, day.margin, arrives) { continue }
+    if trains.all(earlier => earlier.other_end != train.other_end) { trains.push(train) }
+  }
+
+  trains
+}
