@@ -30,6 +30,13 @@ test "a plan that lets someone down is printed, with a warning" with scenarios {
   })
 }
 
+test "parts that are printed by separate runs are of the same plan" with scenarios {
+  with_tool(() => {
+    parts = Part.all.map(part => run_command("good.json --only {part.name}").stdout)
+    expect parts.join("\u{c}\n") == run_command("good.json").stdout
+  })
+}
+
 test "nothing is printed for a file that's missing or wrong" with scenarios {
   with_tool(() => {
     expect run_command("x")
@@ -54,6 +61,6 @@ test "a damaged file is refused or planned, with no panic or hang" (position: u1
   if new_byte is some(byte) { source[index] = byte } else { source.truncate(index) }
   _ = tasks.isolated(limits: tasks.Limits { cpu: :total(1s), memory: 1 << 28 }, () => {
     day = input.read_day(source.utf8_lossy()) catch _ { return 0 }
-    summary.summary_page(plan_day(day)).size
+    print_out(plan_day(day), none).size
   })
 }

@@ -113,3 +113,19 @@ pub fn travel(file: DayFile, runs: [(Trip, Int)]) -> List<Traveler> {
 
   travelers
 }
+
+// None if the traveler misses the last train.
+pub fn extra_minutes(file: DayFile, traveler: Traveler, trip: Trip) -> Int? {
+  entry = file.travelers[traveler.flow]
+  by_rail = traveler.sets_out + entry.rail_minutes
+  by_bus = calls(file, trip).filter(call => call.stop == entry.to)[0].arrives
+  destination = entry.onward_to else return by_bus - by_rail
+  station = file.stops[position(file, entry.to)]
+  trains = station.departures.filter(train => train.to == destination)
+  usual = trains.filter(train => train.time.minute >= by_rail)
+  caught = trains.filter(
+    train => train.time.minute >= by_bus + station.walks[train.platform] + file.margin
+  )
+  (try caught.map(train => train.time.minute).min())
+    - (try usual.map(train => train.time.minute).min())
+}

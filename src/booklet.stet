@@ -1,0 +1,22 @@
+// Puts a plan's pages together.
+import ./delays { delays_page }
+import ./plan { Plan }
+import ./summary { summary_page }
+
+pub type Part = summary | delays
+
+// A form feed makes a printer start a new sheet.
+const page_break = "\u{c}\n"
+
+fn pages(plan: Plan, part: Part) -> List<Text> {
+  match part {
+    :summary => [summary_page(plan)]
+    :delays => [delays_page(plan)]
+  }
+}
+
+// Every part of the plan, or only one.
+pub fn print_out(plan: Plan, only: Part?) -> Text {
+  parts = Part.all.filter(part => only is none or only == part)
+  parts.flat_map(part => pages(plan, part)).join(page_break)
+}

@@ -1,0 +1,48 @@
+import ./input { build_day }
+import ./model
+import ./plan { plan_day }
+import ./random_days { random_file }
+import ./samples { express, plan_with, small_day, stopping }
+
+test "the average is by traveler, and rounded up" {
+  // 50 catch their usual train, and 10 lose 36 minutes.
+  plan = plan_with(small_day(), [[express(485)], [stopping(485)]])
+  expect delay_of(plan, 0).extra == Extra { least: 0, average: 6, most: 36 }
+  expect spread(Map.of_pairs([(0, 9), (1, 1)]))?.average == 1
+}
+
+test "the page shows who isn't covered by its times" {
+  expect delays_page(plan_with(small_day(), [[express(486)], [express(518)]])) == """
+    EXTRA JOURNEY TIME
+    No trains between Aal and Cuijk, Saturday 2027-03-13
+    ====================================================
+
+    From  To              Travelers  Least  Average  Most  Left waiting  Too late
+    Aal   Zuid via Cuijk         70    +36      +36   +36            10        10
+    Aal   Berg                   15      -        -     -            15         0
+    Berg  Cuijk                  12      -        -     -            12         0
+
+    Minutes more than the usual journey by rail, with walks and waits. They don't
+    cover travelers who are left waiting or are too late for their last train.
+
+    """
+}
+
+test "each flow's extra time is that of the model's travelers" (seed: u64) {
+  file = random_file(seed)
+  plan = plan_day(build_day(file))
+  runs = plan.seating.runs
+  travelers = model.travel(file, runs.map(run => (run.trip, Int(file.buses[run.bus].seats))))
+  for flow in 0..file.travelers.size {
+    own = travelers.filter(one => one.flow == flow)
+    extras = own.filter_map(one => model.extra_minutes(file, one, runs[try one.run].trip)).sorted()
+    left_waiting = own.count(one => one.run is none)
+    expect delay_of(plan, flow) == FlowDelay {
+      expected: own.size,
+      left_waiting,
+      too_late: own.size - left_waiting - extras.size,
+      extra: extras.last()
+        .map(most => Extra { least: extras[0], average: extras.sum().ceil_div(extras.size), most }),
+    }
+  }
+}
