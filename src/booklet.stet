@@ -1,9 +1,10 @@
 // Puts a plan's pages together.
 import ./delays { delays_page }
 import ./plan { Plan }
+import ./posters { poster_pages }
 import ./summary { summary_page }
 
-pub type Part = summary | delays
+pub type Part = summary | posters | delays
 
 // A form feed makes a printer start a new sheet.
 const page_break = "\u{c}\n"
@@ -11,6 +12,7 @@ const page_break = "\u{c}\n"
 fn pages(plan: Plan, part: Part) -> List<Text> {
   match part {
     :summary => [summary_page(plan)]
+    :posters => poster_pages(plan)
     :delays => [delays_page(plan)]
   }
 }

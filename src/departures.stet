@@ -39,7 +39,7 @@ pub fn departures_from(plan: Plan, stop: Stop, direction: Direction) -> List<Dep
   var departures = List<Departure>()
   for together in trips.chunks_by(trip => trip) {
     trip = together[0]
-    previous = departures.last_where(earlier => earlier.trip.service == trip.service)?.trip
+    previous = departures.last_where(earlier => is_as_good(day, earlier.trip, trip))?.trip
     departures.push(Departure {
       trip,
       buses: together.size,
@@ -51,7 +51,13 @@ pub fn departures_from(plan: Plan, stop: Stop, direction: Direction) -> List<Dep
   departures
 }
 
-// The trains for which this is the first bus of its service, unless the wait is too long.
+// Whether the earlier trip gets to all of the later one's stops, and no later.
+fn is_as_good(day: Day, earlier: Trip, later: Trip) -> Bool {
+  (earlier.service is :stopping or later.service is :express)
+    and day.line.finish(earlier) <= day.line.finish(later)
+}
+
+// The trains that connect with this bus within the longest wait, and not with the previous one.
 fn feeders(day: Day, trip: Trip, stop: Stop, previous: Trip?) -> List<Train> {
   claim every train in result { connects_from(day, train, trip, stop) }
 

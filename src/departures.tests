@@ -20,6 +20,11 @@ test "an arrival is shown beside its first express and its first stopping bus" {
   expect names(from_aal([[express(485)], [second]])[1].from_trains) == trains
 }
 
+test "an arrival isn't shown beside an express that its stopping bus beats" {
+  (leaves, trains) = each((490, "IC 1"), (491, ""))
+  expect names(from_aal([[stopping(485)], [express(leaves)]])[1].from_trains) == trains
+}
+
 test "each destination's first train that can be caught is advertised" {
   (leaves, trains) = each((485, "IC 11, SPR 15"), (486, "SPR 15, IC 13"), (514, "IC 13"), (515, ""))
   expect names(from_aal([[express(leaves)]])[0].onward_trains) == trains
