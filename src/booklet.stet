@@ -1,10 +1,11 @@
 // Puts a plan's pages together.
 import ./delays { delays_page }
+import ./driver_sheets { driver_pages }
 import ./plan { Plan }
 import ./posters { poster_pages }
 import ./summary { summary_page }
 
-pub type Part = summary | posters | delays
+pub type Part = summary | posters | drivers | delays
 
 // A form feed makes a printer start a new sheet.
 const page_break = "\u{c}\n"
@@ -13,6 +14,7 @@ fn pages(plan: Plan, part: Part) -> List<Text> {
   match part {
     :summary => [summary_page(plan)]
     :posters => poster_pages(plan)
+    :drivers => driver_pages(plan)
     :delays => [delays_page(plan)]
   }
 }
