@@ -23,6 +23,11 @@ example=$(dirname "$0")/../examples/zwolle-deventer.json
 expect_exit 0 "$PROGRAM" "$example"
 expect_text out '700 expected, 700 seated, 0 left waiting'
 
+# A second run prints the very same plan.
+mv out first
+expect_exit 0 "$PROGRAM" "$example"
+cmp first out
+
 expect_exit 2 "$PROGRAM" missing
 expect_text err 'no such file or folder'
 
