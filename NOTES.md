@@ -18,3 +18,21 @@
    where they're going.
 6. The same file always gives the same plan, so posters and driver sheets agree even if they're
    printed separately.
+
+## Other rules
+- Every trip runs from one end to the other. An express calls nowhere between, and a stopping bus
+  calls everywhere.
+- Buses are planned only for expected travelers, so a train that brings none gets no bus of its own.
+- Travelers board in the order in which they're ready, and among equals the shorter journey first.
+  A group may be split between buses. Nobody stands.
+- Travelers let a stopping bus go if an express with room for them gets there no later.
+- A road time that's given is used even if a chain of other roads would be quicker.
+- A poster shows an arriving train beside its first stopping bus, and beside its first express
+  unless an earlier bus gets there no later. It isn't shown beside a bus that's more than `max_wait`
+  away.
+- A poster shows the first onward train to each destination, however long the wait for it.
+- For travelers who go on by train, the extra time is from their usual onward train to the one that
+  they catch. The usual one is the first to leave once they'd have arrived by rail, and a file is
+  refused if there's none.
+- Average extra times are rounded up to a whole minute.
+- Times are minutes on one clock, with no allowance for the night when the clocks change.
