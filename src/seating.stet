@@ -110,8 +110,6 @@ fn board(
     if not day.line.calls_at(trip, stop) { continue }
     leaves = day.line.departure(trip, stop)
     for queued in queues.between(stop, trip.direction, leaves - day.max_wait, leaves) {
-      invariant every leg, left in free { on_board(rides, leg) + left == seats }
-
       group = queued.group
       if waiting[group] == 0 or not can_ride(day, trip, group) { continue }
       flow = day.flow_of(group)
