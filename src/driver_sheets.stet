@@ -36,9 +36,11 @@ fn driver_sheet(plan: Plan, at: Size) -> Text {
 
   rows.append(empty_drive(day, place, bus.depot, now))
   ends = now + day.roads.minutes(place, bus.depot)
+  depot = day.roads.names[bus.depot]
+  driving = driving_minutes(day, bus, plan.duties[at])
   page.heading(day, "DRIVER SHEET for bus {bus.name}, {bus.seats.with_noun("seat")}")
-    + "\nStart at {day.roads.names[bus.depot]} at {show_time(starts)}, and end there at {show_time(ends)}.\n"
-    + "{runs.size.with_noun("trip")}, {driving_minutes(day, bus, plan.duties[at])} minutes on the road.\n"
+    + "\nStart at {depot} at {show_time(starts)}, and end there at {show_time(ends)}.\n"
+    + "{runs.size.with_noun("trip")}, {driving} minutes on the road.\n"
     + page.columns(["Drive", "Place", "Arrive", "Leave", "Off", "On"], rows, [
       :left,
       :left,
