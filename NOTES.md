@@ -24,7 +24,8 @@
   calls everywhere.
 - Buses are planned only for expected travelers, so a train that brings none gets no bus of its own.
 - Travelers board in the order in which they're ready, and among equals the shorter journey first.
-  A group may be split between buses. Nobody stands.
+  Any tie that's left goes by their order in the file's `travelers`, with `off_trains` before
+  `at_stop`. A group may be split between buses. Nobody stands.
 - Travelers let a stopping bus go if an express with room for them gets there no later.
 - A road time that's given is used even if a chain of other roads would be quicker.
 - A poster shows an arriving train beside its first stopping bus, and beside its first express

@@ -63,14 +63,10 @@ fn everyone(file: DayFile) -> List<Traveler> {
   var travelers = List<Traveler>()
   for flow, entry in file.travelers {
     stop = file.stops[position(file, entry.from)]
-    for train in stop.arrivals {
-      sets_out = train.time.minute
-      ready = sets_out + stop.walks[train.platform] + file.margin
-      travelers.grow_by(entry.off_trains.get(train.train) else 0, Traveler {
-        flow,
-        sets_out,
-        ready,
-      })
+    for name, count in entry.off_trains {
+      train = stop.arrivals.filter(arrival => arrival.train == name)[0]
+      ready = train.time.minute + stop.walks[train.platform] + file.margin
+      travelers.grow_by(count, Traveler { flow, sets_out: train.time.minute, ready })
     }
 
     for time, count in entry.at_stop {

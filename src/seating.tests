@@ -46,3 +46,9 @@ test "a crowd spills over onto the next bus" {
   expect seating.runs[1].counts() == [(2, 15), (0, 10), (3, 12)]
   expect seating.left_waiting == [0, 10, 0, 0]
 }
+
+test "of two groups that are ready together for the same journey, the first listed boards first" {
+  var day = small_day()
+  day.groups[1].start = :at_stop(485)
+  expect seat(day, Queues(day), [with_50_seats(express(485))]).runs[0].counts() == [(0, 50)]
+}
