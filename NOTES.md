@@ -26,7 +26,9 @@
 - Travelers board in the order in which they're ready, and among equals the shorter journey first.
   Any tie that's left goes by their order in the file's `travelers`, with `off_trains` before
   `at_stop`. A group may be split between buses. Nobody stands.
-- Travelers let a stopping bus go if an express with room for them gets there no later.
+- Travelers let a stopping bus go if an express with room for them gets there no later, and let an
+  express go if a stopping bus with room gets there sooner. Buses that make the same trip together
+  fill in their order in the file's `buses`.
 - A road time that's given is used even if a chain of other roads would be quicker.
 - A poster shows an arriving train beside its first stopping bus, and beside its first express
   unless an earlier bus gets there no later. It isn't shown beside a bus that's more than `max_wait`

@@ -31,12 +31,11 @@ test "the page shows who isn't covered by its times" {
 test "each flow's extra time is that of the model's travelers" (seed: u64) {
   file = random_file(seed)
   plan = plan_day(build_day(file))
-  runs = plan.seating.runs
-  travelers = model.travel(file, runs.map(run => (run.trip, Int(file.buses[run.bus].seats))))
+  travelers = model.travel(file, plan.duties)
   for flow in 0..file.travelers.size {
     own = travelers.filter(one => one.flow == flow)
-    extras = own.filter_map(one => model.extra_minutes(file, one, runs[try one.run].trip)).sorted()
-    left_waiting = own.count(one => one.run is none)
+    extras = own.filter_map(one => model.extra_minutes(file, one, try one.seated_on?.trip)).sorted()
+    left_waiting = own.count(one => one.seated_on is none)
     expect delay_of(plan, flow) == FlowDelay {
       expected: own.size,
       left_waiting,

@@ -18,11 +18,26 @@ test "if one bus can't drive its part of a change, none of it is made" {
   expect draft.duties.all(trips => trips.is_empty())
 }
 
-test "travelers wait for an express only if it overtakes the stopping bus" {
+test "travelers wait for an express that overtakes the stopping bus, but not for a later one" {
   (express_leaves, on_express) = each((490, 50), (492, 45))
   var draft = Draft(small_day())
   expect draft.try_change([Duty { bus: 1, trips: [stopping(485)] }], any_score)
   expect draft.try_change([Duty { bus: 0, trips: [express(express_leaves)] }], any_score)
   run = draft.seating().runs.filter(each_run => each_run.bus == 0)[0]
   expect run.rides[0].count == on_express
+}
+
+test "if both get there in the same minute, travelers wait for the express" {
+  express_bus = each(0, 1)
+  var change: List<Duty> = [
+    Duty { bus: express_bus, trips: [express(491)] },
+    Duty { bus: 1 - express_bus, trips: [stopping(485)] },
+  ]
+  if each(false, true) { change.reverse() }
+  var draft = Draft(small_day())
+  expect draft.try_change(change, any_score)
+  runs = draft.seating().runs
+  expect runs.map(run => draft.day.line.finish(run.trip)) == [511, 511]
+  on_express = runs.filter(run => run.bus == express_bus)[0].most_on_board()
+  expect on_express == draft.day.buses[express_bus].seats
 }

@@ -55,8 +55,11 @@ pub fn is_never_late(file: DayFile, bus: BusEntry, trips: [Trip]) -> Bool {
   now + road_minutes(file, place, bus.depot) <= bus.until.minute
 }
 
-// `flow` is a position in the file's travelers, and `run` one in the list that `travel` is given.
-pub data Traveler { flow: Int, sets_out: Int, ready: Int, run: Int? = none }
+// `bus` is a position in the file's buses.
+pub data BusTrip { bus: Int, trip: Trip }
+
+// `flow` is a position in the file's travelers.
+pub data Traveler { flow: Int, sets_out: Int, ready: Int, seated_on: BusTrip? = none }
 
 // In the order in which they queue.
 fn everyone(file: DayFile) -> List<Traveler> {
@@ -84,23 +87,32 @@ pub fn position(file: DayFile, stop: Str) -> Int {
   file.stops.find_where(entry => entry.name == stop) else panic("it's one of the stops")
 }
 
-// Drives each trip, with that many seats, and says which of them each traveler ends up on.
-pub fn travel(file: DayFile, runs: [(Trip, Int)]) -> List<Traveler> {
+// Travelers take the bus that gets there first, then an express, then the first in the file.
+fn in_order_of_choice(file: DayFile, duties: [List<Trip>]) -> List<BusTrip> {
+  var choices = List<BusTrip>()
+  for bus, trips in duties { choices.append(trips.map(trip => BusTrip { bus, trip })) }
+  choices.sorted_by(choice => {
+    (calls(file, choice.trip).reversed()[0].arrives, choice.trip.service is :stopping, choice.bus)
+  })
+}
+
+// Drives each bus's trips, and says which of them each traveler ends up on.
+pub fn travel(file: DayFile, duties: [List<Trip>]) -> List<Traveler> {
   var travelers = everyone(file)
-  for run, (trip, seats) in runs {
-    stops = calls(file, trip)
+  for choice in in_order_of_choice(file, duties) {
+    stops = calls(file, choice.trip)
     var going_to = List<Text>()
     for at, call in stops {
       going_to.retain(stop => stop != call.stop)
       for edit traveler in travelers {
         entry = file.travelers[traveler.flow]
-        is_here = traveler.run is none
+        is_here = traveler.seated_on is none
           and entry.from == call.stop
           and 0 <= call.leaves - traveler.ready <= file.max_wait
         if is_here
-            and going_to.size < seats
+            and going_to.size < file.buses[choice.bus].seats
             and stops[at + 1..].any(later => later.stop == entry.to) {
-          traveler.run = run
+          traveler.seated_on = choice
           going_to.push(entry.to)
         }
       }

@@ -1,9 +1,11 @@
+import json
 import ./clock { ClockTime }
 import ./connections { ready_time }
-import ./day_file { BusEntry }
+import ./day_file { BusEntry, DayFile }
 import ./input { build_day }
 import ./model
 import ./random_days { random_file }
+import ./samples { express, plan_with, small_file, stopping }
 
 test "by the model's clock, no bus is ever late" (seed: u64) {
   file = random_file(seed)
@@ -11,30 +13,51 @@ test "by the model's clock, no bus is ever late" (seed: u64) {
   for at, bus in file.buses { expect model.is_never_late(file, bus, plan.duties[at]) }
 }
 
-test "each bus carries the travelers that the model seats on it" (seed: u64) {
-  file = random_file(seed)
-  plan = plan_day(build_day(file))
-  runs = plan.seating.runs.sorted_by(run => model.calls(file, run.trip).reversed()[0].arrives)
-  travelers = model.travel(file, runs.map(run => (run.trip, Int(file.buses[run.bus].seats))))
-  for at, run in runs {
+fn expect_seated_as_in_model(file: DayFile, plan: Plan) {
+  travelers = model.travel(file, plan.duties)
+  for run in plan.seating.runs {
     flows =
       run.rides.flat_map(ride => List.filled(ride.count, Int(plan.day.groups[ride.group].flow)))
-    expect flows.sorted() == travelers.filter(one => one.run == at).map(one => one.flow).sorted()
+    bus_trip = model.BusTrip { bus: run.bus, trip: run.trip }
+    seated = travelers.filter(one => one.seated_on == bus_trip)
+    expect flows.sorted() == seated.map(one => one.flow).sorted()
   }
 
-  expect plan.seating.left_waiting.sum() == travelers.count(one => one.run is none)
+  expect plan.seating.left_waiting.sum() == travelers.count(one => one.seated_on is none)
+}
+
+fn all_day_buses(count: Size, depot: Str) -> List<BusEntry> {
+  List.filled_by(count, number => BusEntry {
+    name: "B{number}",
+    seats: 20,
+    depot,
+    from: ClockTime { minute: 0 },
+    until: ClockTime { minute: 47 * 60 },
+  })
+}
+
+test "each bus carries the travelers that the model seats on it" (seed: u64) {
+  file = random_file(seed)
+  expect_seated_as_in_model(file, plan_day(build_day(file)))
+}
+
+// The planner seldom makes a tie by itself.
+test "buses that arrive in the same minute, or a minute apart, fill as in the model" {
+  var file = json.decode_strict<DayFile>(small_file)
+  file.buses.append(all_day_buses(1, "Aal"))
+
+  // The stopping bus takes 26 minutes, so the express may leave after it, with it or before it.
+  express_minutes = each(20, 26, 29)
+  file.roads[2].minutes = express_minutes
+  rival = express(490 + 26 - express_minutes + each(-1, 0, 1))
+  var duties: List<List<Trip>> = [[rival], [rival]]
+  duties.insert(each(0..3), [stopping(490)])
+  expect_seated_as_in_model(file, plan_with(build_day(file), duties))
 }
 
 test "with buses to spare, everyone whom a bus can reach in time is seated" (seed: u64) {
   var file = random_file(seed)
-  file.buses = List.filled_by(60, number => BusEntry {
-    name: "B{number}",
-    seats: 20,
-    depot: "S0",
-    from: ClockTime { minute: 0 },
-    until: ClockTime { minute: 47 * 60 },
-  })
-
+  file.buses = all_day_buses(60, "S0")
   plan = plan_day(build_day(file))
   for at, group in plan.day.groups {
     // A bus that sets out at midnight can pass any stop, either way, by three o'clock.
