@@ -3,7 +3,7 @@
 import time
 import ./clock { Minutes }
 import ./line { Line, Stop }
-import ./roads { Place, Roads }
+import ./roads { Place }
 
 // Far above any real crowd or bus, and low enough that totals of traveler minutes fit in an Int.
 const max_people = 1_000_000
@@ -39,7 +39,6 @@ pub data Group { flow: Size, count: Headcount, start: Start, usual_end: Int }
 pub data Day {
   date: time.Date,
   line: Line,
-  roads: Roads,
   arrivals: List<Train>,
   departures: List<Train>,
   buses: List<Bus>,

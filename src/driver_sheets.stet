@@ -23,20 +23,20 @@ fn driver_sheet(plan: Plan, at: Size) -> Text {
 
   // The bus leaves its depot as late as it can. After that, it makes each empty drive at once.
   first = runs[0].trip
-  drive_out = day.roads.minutes(bus.depot, day.line.origin(first.direction))
+  drive_out = day.line.roads.minutes(bus.depot, day.line.origin(first.direction))
   starts = first.leaves - day.turnaround - drive_out
   var rows = List<List<Text>>(), place = bus.depot, now = starts
   for run in runs {
     origin = day.line.origin(run.trip.direction)
     rows.append(empty_drive(day, place, origin, now))
-    rows.append(trip_rows(day, run, now + day.roads.minutes(place, origin)))
+    rows.append(trip_rows(day, run, now + day.line.roads.minutes(place, origin)))
     place = day.line.terminus(run.trip.direction)
     now = day.line.finish(run.trip)
   }
 
   rows.append(empty_drive(day, place, bus.depot, now))
-  ends = now + day.roads.minutes(place, bus.depot)
-  depot = day.roads.names[bus.depot]
+  ends = now + day.line.roads.minutes(place, bus.depot)
+  depot = day.line.roads.names[bus.depot]
   driving = driving_minutes(day, bus, plan.duties[at])
   page.heading(day, "DRIVER SHEET for bus {bus.name}, {bus.seats.with_noun("seat")}")
     + "\nStart at {depot} at {show_time(starts)}, and end there at {show_time(ends)}.\n"
@@ -55,8 +55,8 @@ fn empty_drive(day: Day, from: Place, to: Place, leaves: Int) -> List<List<Text>
   if from == to { return [] }
   [
     [],
-    ["Empty", day.roads.names[from], "", show_time(leaves)],
-    ["", day.roads.names[to], show_time(leaves + day.roads.minutes(from, to))],
+    ["Empty", day.line.roads.names[from], "", show_time(leaves)],
+    ["", day.line.roads.names[to], show_time(leaves + day.line.roads.minutes(from, to))],
   ]
 }
 

@@ -6,7 +6,7 @@ import ./roads { Place }
 // The earliest that a bus which is free at `place` from `free_at` can leave on this trip. It may
 // have to drive there empty, and then it stands for the turnaround.
 fn earliest_start(day: Day, place: Place, free_at: Int, trip: Trip) -> Int {
-  free_at + day.roads.minutes(place, day.line.origin(trip.direction)) + day.turnaround
+  free_at + day.line.roads.minutes(place, day.line.origin(trip.direction)) + day.turnaround
 }
 
 // The earliest that the bus can leave on `trip` once it has driven the trips in `before`.
@@ -17,13 +17,13 @@ pub fn earliest_after(day: Day, bus: Bus, before: [Trip], trip: Trip) -> Int {
 
 // When the bus is back at its depot, if this is its last trip.
 pub fn home_time(day: Day, bus: Bus, last: Trip) -> Int {
-  day.line.finish(last) + day.roads.minutes(day.line.terminus(last.direction), bus.depot)
+  day.line.finish(last) + day.line.roads.minutes(day.line.terminus(last.direction), bus.depot)
 }
 
 // There's time to drive from `place` to the trip's first stop, and to turn around there.
 spec fn has_time(day: Day, place: Place, free_at: Int, trip: Trip) -> Bool {
   trip.leaves - free_at
-    >= day.roads.minutes(place, day.line.origin(trip.direction)) + day.turnaround
+    >= day.line.roads.minutes(place, day.line.origin(trip.direction)) + day.turnaround
 }
 
 // The bus reaches each trip before it leaves, and is only away from its depot within its hours.
@@ -39,7 +39,7 @@ pub spec fn is_drivable(day: Day, bus: Bus, trips: [Trip]) -> Bool {
       )
     })
     and bus.until - day.line.finish(last)
-      >= day.roads.minutes(day.line.terminus(last.direction), bus.depot)
+      >= day.line.roads.minutes(day.line.terminus(last.direction), bus.depot)
 }
 
 pub fn can_drive(day: Day, bus: Bus, trips: [Trip]) -> Bool {
@@ -57,10 +57,10 @@ pub fn can_drive(day: Day, bus: Bus, trips: [Trip]) -> Bool {
 pub fn driving_minutes(day: Day, bus: Bus, trips: [Trip]) -> Int {
   var minutes = 0, place = bus.depot
   for trip in trips {
-    minutes += day.roads.minutes(place, day.line.origin(trip.direction))
+    minutes += day.line.roads.minutes(place, day.line.origin(trip.direction))
     minutes += day.line.finish(trip) - trip.leaves
     place = day.line.terminus(trip.direction)
   }
 
-  minutes + day.roads.minutes(place, bus.depot)
+  minutes + day.line.roads.minutes(place, bus.depot)
 }

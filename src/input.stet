@@ -23,9 +23,8 @@ pub fn build_day(file: DayFile) -> Day {
   roads = build_roads(file, stops)
   var day = Day {
     date: file.date,
-    line: Line(stops, roads, file.dwell),
     buses: file.buses.map(entry => build_bus(entry, roads)),
-    roads,
+    line: Line(stops, roads, file.dwell),
     arrivals: [],
     departures: [],
     flows: [],

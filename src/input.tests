@@ -16,7 +16,7 @@ test "trains are put in order, each with the walk from its platform" {
 test "a depot may be a stop or a place of its own, and a road may be slower one way" {
   day = small_day()
   expect day.buses.map(bus => bus.depot) == [3, 0]
-  expect day.roads.minutes(3, 0) == 7 and day.roads.minutes(0, 3) == 8
+  expect day.line.roads.minutes(3, 0) == 7 and day.line.roads.minutes(0, 3) == 8
 }
 
 test "a file that contradicts itself is refused" {

@@ -22,11 +22,16 @@ pub type Stops = List<Text> where it.size >= 2, "must name at least the two ends
 // for a stopping bus.
 data Timing { express: Int, stopping: List<Int> }
 
-pub type Line { pub readonly stops: Stops, dwell: Minutes, timings: List<Timing> }
+pub type Line {
+  pub readonly stops: Stops,
+  pub readonly roads: Roads,
+  pub readonly dwell: Minutes,
+  timings: List<Timing>,
+}
 
 // A stopping bus stands for `dwell` minutes at each stop between the ends.
 pub fn Line.new(take stops: Stops, roads: Roads, dwell: Minutes) -> Line {
-  var line = Line { stops, dwell, timings: [] }
+  var line = Line { stops, roads, dwell, timings: [] }
   for direction in Direction.all {
     var stopping = List.filled(line.stops.size, 0), leaves = 0
     for position in 1..line.stops.size {
