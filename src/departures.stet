@@ -11,14 +11,14 @@ pub data Departure { trip: Trip, buses: Size, from_trains: List<Train>, onward_t
 spec fn connects_from(day: Day, train: Train, trip: Trip, stop: Stop) -> Bool {
   day.arrivals.has(train)
     and train.station == stop
-    and day.line.departure(trip, stop) - train.time >= train.walk + day.margin
+    and day.line.departure_by_road(trip, stop) - train.time >= train.walk + day.margin
 }
 
 // The train really leaves from where the bus ends, after the full walk and margin.
 spec fn connects_to(day: Day, trip: Trip, train: Train) -> Bool {
   day.departures.has(train)
-    and train.station == day.line.terminus(trip.direction)
-    and train.time - day.line.finish(trip) >= train.walk + day.margin
+    and train.station == day.line.last_stop(trip)
+    and train.time - day.line.finish_by_road(trip) >= train.walk + day.margin
 }
 
 // The departures from a stop in one direction, in order of time.

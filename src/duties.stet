@@ -21,31 +21,31 @@ pub fn home_time(day: Day, bus: Bus, last: Trip) -> Int {
 }
 
 // There's time to drive from `place` to the trip's first stop, and to turn around there.
-spec fn has_time(day: Day, place: Place, free_at: Int, trip: Trip) -> Bool {
-  trip.leaves - free_at
-    >= day.line.roads.minutes(place, day.line.origin(trip.direction)) + day.turnaround
+spec fn has_time(day: Day, place: Int, free_at: Int, trip: Trip) -> Bool {
+  trip.leaves - free_at >= day.line.roads.time(place, day.line.first_stop(trip)) + day.turnaround
+}
+
+// The bus gets to trip number `at` in time, from its depot or from the end of the trip before.
+spec fn reaches(day: Day, bus: Bus, trips: [Trip], at: Int) -> Bool {
+  trip = trips.get(at) else return false
+  previous = trips.get(at - 1) else return has_time(day, bus.depot, bus.from, trip)
+  has_time(day, day.line.last_stop(previous), day.line.finish_by_road(previous), trip)
 }
 
 // The bus reaches each trip before it leaves, and is only away from its depot within its hours.
 pub spec fn is_drivable(day: Day, bus: Bus, trips: [Trip]) -> Bool {
+  line = day.line
   last = trips.last() else return true
-  has_time(day, bus.depot, bus.from, trips[0])
-    and (every i in 1..trips.size {
-      has_time(
-        day,
-        day.line.terminus(trips[i - 1].direction),
-        day.line.finish(trips[i - 1]),
-        trips[i],
-      )
-    })
-    and bus.until - day.line.finish(last)
-      >= day.line.roads.minutes(day.line.terminus(last.direction), bus.depot)
+  (every at in 0..trips.size { reaches(day, bus, trips, at) })
+    and bus.until - line.finish_by_road(last) >= line.roads.time(line.last_stop(last), bus.depot)
 }
 
 pub fn can_drive(day: Day, bus: Bus, trips: [Trip]) -> Bool {
   claim result == is_drivable(day, bus, trips)
 
   for at, trip in trips {
+    invariant every earlier in 0..at { reaches(day, bus, trips, earlier) }
+
     if trip.leaves < earliest_after(day, bus, trips[..at], trip) { return false }
   }
 

@@ -33,4 +33,13 @@ pub fn Roads.new(take names: List<Text>, roads: [Road]) -> Roads {
   Roads { names, times }
 }
 
-pub fn Roads.minutes(self, from: Place, to: Place) -> Int { @times[from][to] }
+pub spec fn Roads.time(self, from: Int, to: Int) -> Int {
+  row = @times.get(from) else return 0
+  row.get(to) else 0
+}
+
+pub fn Roads.minutes(self, from: Place, to: Place) -> Int {
+  claim result == @time(from, to)
+
+  @times[from][to]
+}

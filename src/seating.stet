@@ -50,9 +50,9 @@ pub spec fn suits(day: Day, trip: Trip, ride: Ride) -> Bool {
   ride.from == flow.from
     and ride.to == flow.to
     and (trip.direction is :outbound) == (ride.from < ride.to)
-    and day.line.calls_at(trip, ride.from)
-    and day.line.calls_at(trip, ride.to)
-    and ready <= day.line.departure(trip, ride.from) <= ready + day.max_wait
+    and day.line.serves(trip, ride.from)
+    and day.line.serves(trip, ride.to)
+    and ready <= day.line.departure_by_road(trip, ride.from) <= ready + day.max_wait
 }
 
 pub spec fn is_within_capacity(day: Day, run: Run) -> Bool {
