@@ -5,6 +5,8 @@ const minutes_per_day = 24 * 60
 // A length of time that the file gives, such as a walk or a drive.
 pub type Minutes = Int where 0 <= it <= minutes_per_day
 
+pub type TravelMinutes = Minutes where it >= 1
+
 // A time as the file gives it. The service day runs on into the night, so 00:15 on the next
 // morning is written 24:15.
 pub data ClockTime { minute: Int }

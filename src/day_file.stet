@@ -1,15 +1,13 @@
 // The shape of the JSON file that describes a day. README.md explains each field.
 import json { Json }
 import time
-import ./clock { ClockTime, Minutes }
+import ./clock { ClockTime, Minutes, TravelMinutes }
 import ./day { Headcount, Seats }
 
 // Names are printed on posters, so they can't hold anything that would disturb a page.
 pub type Name = Text
   where not it.is_blank() and not it.char_list().any(c => c.is_unsafe_to_print()),
     "must be one line of printable text"
-
-pub type TravelMinutes = Minutes where it >= 1
 
 pub data DayFile {
   date: time.Date,
