@@ -3,8 +3,11 @@ import json
 import ./clock { ClockTime }
 import ./day { Bus, Day, Flow, Group, Onward, Train }
 import ./day_file { BusEntry, DayFile, FlowEntry, StopEntry }
+import ./input_rules {
+  are_roads_of, both_ways, expected_in, headcount, is_arrival_in, is_bus_of, is_departure_in,
+}
 import ./line { Line, Stop, Stops }
-import ./roads { Place, Road, Roads }
+import ./roads { Place, Road, Roads, has_no_repeats }
 
 pub data BadInput { message: Text }
 
@@ -16,6 +19,35 @@ pub fn read_day(source: Str) -> Day {
 }
 
 pub fn build_day(file: DayFile) -> Day {
+  // The planner's claims are about a Day. These say that its numbers are the file's.
+  claim if succeeds {
+    result.margin == file.margin
+      and result.turnaround == file.turnaround
+      and result.max_wait == file.max_wait
+      and result.line.dwell == file.dwell
+  }
+
+  claim if succeeds { result.line.stops == file.stops.map(stop => stop.name) }
+  claim if succeeds { result.line.stops.is_prefix_of(result.line.roads.names) }
+  claim if succeeds { are_roads_of(file, result.line.roads) }
+  claim if succeeds {
+    result.buses.size == file.buses.size
+      and every at, bus in result.buses { is_bus_of(file.buses[at], result.line.roads, bus) }
+  }
+
+  claim if succeeds {
+    every train in result.arrivals { is_arrival_in(file, train) }
+  }
+
+  claim if succeeds {
+    every train in result.departures { is_departure_in(file, train) }
+  }
+
+  // Nobody is lost or counted twice.
+  claim if succeeds {
+    headcount(result.groups) == file.travelers.sum(entry => expected_in(entry))
+  }
+
   stops = Stops.of(file.stops.map(stop => stop.name))
     else fail bad("the stops have to include both ends of the closed stretch")
   refuse_repeats("stop", stops)
@@ -56,11 +88,21 @@ fn find_place(places: [Text], name: Str) -> Place {
 }
 
 fn build_roads(file: DayFile, stops: [Text]) -> Roads {
+  claim if succeeds { stops.is_prefix_of(result.names) }
+  claim if succeeds { are_roads_of(file, result) }
+
   var places = copy stops
   for bus in file.buses { places.push_unique(bus.depot) }
 
   var roads = List<Road>(), joined = Set<(Place, Place)>()
-  for entry in file.roads {
+  for at, entry in file.roads {
+    invariant has_no_repeats(roads)
+    invariant every road in roads {
+      joined.has((min(road.from, road.to), max(road.from, road.to)))
+    }
+
+    invariant roads == file.roads[..at].flat_map(done => both_ways(places, done))
+
     from = find_place(places, entry.from)
     to = find_place(places, entry.to)
     if from == to { fail bad("a road leads from {entry.from} to itself") }
@@ -142,6 +184,10 @@ fn build_flow(day: Day, entry: FlowEntry) -> Flow {
 }
 
 fn add_travelers(edit day: Day, entry: FlowEntry) {
+  claim if succeeds {
+    headcount(day.groups) == headcount(old day.groups) + expected_in(entry)
+  }
+
   flow = build_flow(day, entry)
   for name, count in entry.off_trains {
     train = day.arrivals.first_where(each => each.station == flow.from and each.name == name)

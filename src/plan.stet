@@ -26,6 +26,8 @@ pub type Plan {
 
 // With no ports there's no clock and no chance, so the same day always gets the same plan.
 pub fn plan_day(take day: Day) -> Plan uses nothing {
+  claim identical(result.day, old day)
+
   var draft = Draft(day)
   cover.add_trips(edit draft)
   search.improve(edit draft)

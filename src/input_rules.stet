@@ -1,0 +1,54 @@
+// What it means for a day to have its file's numbers. Only the claims in input.stet use these.
+import ./day { Bus, Group, Train }
+import ./day_file { BusEntry, DayFile, FlowEntry, RoadEntry }
+import ./roads { Place, Road, Roads }
+
+pub spec fn both_ways(places: [Text], entry: RoadEntry) -> [Road] {
+  from = Place.of(places.find_where(place => place == entry.from) else -1) else return []
+  to = Place.of(places.find_where(place => place == entry.to) else -1) else return []
+  [
+    Road { from, to, minutes: entry.minutes },
+    Road { from: to, to: from, minutes: entry.minutes_back else entry.minutes },
+  ]
+}
+
+// Every driving time is that of one of the file's roads, or else of a chain of them.
+pub spec fn are_roads_of(file: DayFile, roads: Roads) -> Bool {
+  (every entry in file.roads { roads.names.has(entry.from) and roads.names.has(entry.to) })
+    and roads.keep_to(file.roads.flat_map(entry => both_ways(roads.names, entry)))
+}
+
+pub spec fn is_bus_of(entry: BusEntry, roads: Roads, bus: Bus) -> Bool {
+  bus.name == entry.name
+    and bus.seats == entry.seats
+    and roads.names.get(bus.depot) == entry.depot
+    and bus.from == entry.from.minute
+    and bus.until == entry.until.minute
+}
+
+// The file lists the train at its station, with this time and platform, and that platform's walk.
+pub spec fn is_arrival_in(file: DayFile, train: Train) -> Bool {
+  stop = file.stops.get(train.station) else return false
+  stop.walks.get(train.platform) == train.walk and any entry in stop.arrivals {
+    entry.train == train.name
+      and entry.time.minute == train.time
+      and entry.platform == train.platform
+      and entry.from == train.other_end
+  }
+}
+
+pub spec fn is_departure_in(file: DayFile, train: Train) -> Bool {
+  stop = file.stops.get(train.station) else return false
+  stop.walks.get(train.platform) == train.walk and any entry in stop.departures {
+    entry.train == train.name
+      and entry.time.minute == train.time
+      and entry.platform == train.platform
+      and entry.to == train.other_end
+  }
+}
+
+pub spec fn headcount(groups: [Group]) -> Int { groups.sum(group => group.count) }
+
+pub spec fn expected_in(entry: FlowEntry) -> Int {
+  entry.off_trains.values().sum() + entry.at_stop.values().sum()
+}
