@@ -5,7 +5,7 @@ import ./duties { can_drive, is_drivable }
 import ./line { Direction, Trip, direction_between }
 import ./queues { Queues }
 import ./score { Score, duty_cost, score_travelers }
-import ./seating { Run, Seating, seat }
+import ./seating { Run, Seating, seat, times_run }
 
 // New trips for one bus, in place of all that it has.
 pub data Duty { bus: Size, trips: List<Trip> }
@@ -24,6 +24,27 @@ pub type Draft {
 }
   claim @duties.size == @day.buses.size
   claim every bus, trips in @duties { is_drivable(@day, @day.buses[bus], trips) }
+  claim @ways.size == 2
+  claim is_timetable_of(@duties, :outbound, @ways[0].timetable)
+  claim is_timetable_of(@duties, :inbound, @ways[1].timetable)
+
+// The timetable has a run for each of the duties' trips in that direction, and no others.
+spec fn is_timetable_of(duties: [List<Trip>], direction: Direction, timetable: [Run]) -> Bool {
+  every bus, trips in duties { has_runs_for(timetable, direction, bus, trips) }
+}
+
+spec fn has_runs_for(timetable: [Run], direction: Direction, bus: Int, trips: [Trip]) -> Bool {
+  every trip: Trip {
+    times_run(timetable, bus, trip)
+      == if trip.direction == direction { trips.count_of(trip) } else { 0 }
+  }
+}
+
+pub spec fn names_each_bus_once(change: [Duty]) -> Bool {
+  every at, duty in change {
+    every earlier in 0..at { change[earlier].bus != duty.bus }
+  }
+}
 
 // A draft with no trips.
 pub fn Draft.new(take day: Day) -> Draft {
@@ -59,10 +80,36 @@ fn total_score(outbound: Score, inbound: Score, fleet_cost: Int) -> Score {
 
 // The runs in one direction as they would be after a change, in the order in which they're filled.
 fn Draft.timetable_with(self, change: [Duty], direction: Direction) -> List<Run> {
+  proved require names_each_bus_once(change)
+  claim every duty in change { has_runs_for(result, direction, duty.bus, duty.trips) }
+  claim every bus, trips in @duties {
+    if change.all(duty => duty.bus != bus) { has_runs_for(result, direction, bus, trips) }
+  }
+
   var timetable =
     @ways[Int(direction)].timetable.filter(run => change.all(duty => duty.bus != run.bus))
-  for duty in change {
-    for trip in duty.trips {
+  for done, duty in change {
+    invariant every at, changed in change {
+      has_runs_for(timetable, direction, changed.bus, if at < done { changed.trips } else { [] })
+    }
+
+    invariant every bus, trips in @duties {
+      if change.all(changed => changed.bus != bus) {
+        has_runs_for(timetable, direction, bus, trips)
+      }
+    }
+
+    spec before = timetable
+    for at, trip in duty.trips {
+      invariant has_runs_for(timetable, direction, duty.bus, duty.trips[..at])
+      invariant every bus: Size {
+        every other: Trip {
+          if bus != duty.bus {
+            times_run(timetable, bus, other) == times_run(before, bus, other)
+          }
+        }
+      }
+
       if trip.direction != direction { continue }
       run = Run { bus: duty.bus, trip }
       order = filling_order(@day, run)
@@ -79,6 +126,8 @@ fn filling_order(day: Day, run: Run) -> (Int, Int, Int) {
 
 // One direction as it would be after a change.
 fn Draft.way_with(self, change: [Duty], direction: Direction) -> OneWay {
+  proved require names_each_bus_once(change)
+
   way = @ways[Int(direction)]
   timetable = @timetable_with(change, direction)
   score = if is_same_for_travelers(@day, timetable, way.timetable) {
@@ -102,9 +151,11 @@ fn is_same_for_travelers(day: Day, a: [Run], b: [Run]) -> Bool {
   true
 }
 
-// Makes a change, which names each bus at most once, if the buses can drive it and the score would
-// then be below `limit`. Returns whether it did.
+// Makes a change if the buses can drive it and the score would then be below `limit`. Returns
+// whether it did.
 pub fn Draft.try_change(edit self, change: [Duty], limit: Score) -> Bool {
+  proved require names_each_bus_once(change)
+
   if not change.all(duty => can_drive(@day, @day.buses[duty.bus], duty.trips)) { return false }
 
   var fleet_cost = @fleet_cost

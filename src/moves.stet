@@ -2,7 +2,7 @@
 import random { Rng }
 import ./cover { trip_to_meet }
 import ./day { Day }
-import ./draft { Draft, Duty }
+import ./draft { Draft, Duty, names_each_bus_once }
 import ./duties { earliest_after }
 import ./line { Service, Trip }
 
@@ -13,6 +13,7 @@ const max_shift = 15  // minutes by which one move retimes a trip
 // Returns none if the move that was drawn has nothing to work on.
 pub fn propose(draft: Draft, edit rng: Rng) -> List<Duty>? {
   require not draft.duties.is_empty(), not draft.day.groups.is_empty()
+  claim if result is some(change) { names_each_bus_once(change) }
 
   day = draft.day
   var duty = random_duty(draft, edit rng), other = random_duty(draft, edit rng)

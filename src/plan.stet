@@ -5,7 +5,7 @@ import ./draft { Draft }
 import ./duties { is_drivable }
 import ./line { Trip }
 import ./search
-import ./seating { Run, Seating, counts_everyone, is_within_capacity, suits }
+import ./seating { Run, Seating, counts_everyone, is_within_capacity, suits, times_run }
 
 pub type Plan {
   pub readonly day: Day,
@@ -15,6 +15,10 @@ pub type Plan {
   // Each bus can reach its next trip before that trip leaves.
   claim @duties.size == @day.buses.size
   claim every bus, trips in @duties { is_drivable(@day, @day.buses[bus], trips) }
+  // Travelers are seated on just the trips in the duties, so no trip's seats are given out twice.
+  claim every bus, trips in @duties {
+    every trip: Trip { times_run(@seating.runs, bus, trip) == trips.count_of(trip) }
+  }
   // Every expected traveler is seated or counted as left waiting.
   claim counts_everyone(@day, @seating)
   // No bus exceeds its capacity.

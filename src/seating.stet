@@ -60,6 +60,11 @@ pub spec fn is_within_capacity(day: Day, run: Run) -> Bool {
   every leg in 0..day.line.stops.size - 1 { on_board(run.rides, leg) <= bus.seats }
 }
 
+// How many of the runs are this bus making this trip.
+pub spec fn times_run(runs: [Run], bus: Int, trip: Trip) -> Int {
+  runs.count(run => run.bus == bus and run.trip == trip)
+}
+
 pub spec fn counts_everyone(day: Day, seating: Seating) -> Bool {
   seating.left_waiting.size == day.groups.size and every at, group in day.groups {
     seating.runs.sum(run => seated_on(run.rides, at)) + seating.left_waiting[at] == group.count
@@ -73,6 +78,12 @@ pub fn seat(day: Day, queues: Queues, timetable: [Run]) -> Seating {
   claim every run in result.runs { is_within_capacity(day, run) }
   claim every run in result.runs {
     every ride in run.rides { suits(day, run.trip, ride) }
+  }
+
+  claim every bus: Size {
+    every trip: Trip {
+      times_run(result.runs, bus, trip) == times_run(timetable, bus, trip)
+    }
   }
 
   claim result.runs.size == timetable.size
