@@ -32,12 +32,37 @@ pub fn departures_from(plan: Plan, stop: Stop, direction: Direction) -> List<Dep
     every train in departure.onward_trains { connects_to(plan.day, departure.trip, train) }
   }
 
+  // Nobody is sent to wait for a bus that won't come, and no bus that calls is left out.
+  claim every departure in result {
+    departure.trip.direction == direction
+      and plan.day.line.serves(departure.trip, stop)
+      and any duty in plan.duties { duty.has(departure.trip) }
+  }
+
+  claim every duty in plan.duties {
+    every trip in duty {
+      if trip.direction == direction and plan.day.line.serves(trip, stop) {
+        any departure in result { departure.trip == trip }
+      }
+    }
+  }
+
   day = plan.day
-  var trips = plan.duties.flat_map(duty => duty)
-  trips.retain(trip => trip.direction == direction and day.line.calls_at(trip, stop))
-  trips.sort_by(trip => (trip.leaves, Int(trip.service)))
+  trips = trips_from(plan, stop, direction)
   var departures = List<Departure>()
-  for together in trips.chunks_by(trip => trip) {
+  convoys = trips.chunks_by(trip => trip)
+  prove every trip in trips {
+    any together in convoys { together.has(trip) }
+  }
+
+  prove every trip in trips {
+    any together in convoys { together[0] == trip }
+  }
+
+  for at, together in convoys {
+    invariant departures.size == at
+    invariant every done in 0..at { departures[done].trip == convoys[done][0] }
+
     trip = together[0]
     previous = departures.last_where(earlier => is_as_good(day, earlier.trip, trip))?.trip
     departures.push(Departure {
@@ -48,7 +73,29 @@ pub fn departures_from(plan: Plan, stop: Stop, direction: Direction) -> List<Dep
     })
   }
 
+  prove every trip in trips {
+    any departure in departures { departure.trip == trip }
+  }
+
   departures
+}
+
+// Every bus's trips that call at a stop in one direction, in order of time.
+fn trips_from(plan: Plan, stop: Stop, direction: Direction) -> List<Trip> {
+  claim every duty in plan.duties {
+    every trip in duty {
+      if trip.direction == direction and plan.day.line.serves(trip, stop) { result.has(trip) }
+    }
+  }
+
+  var trips = plan.duties.flat_map(duty => duty)
+  prove every duty in plan.duties {
+    every trip in duty { trips.has(trip) }
+  }
+
+  trips.retain(trip => trip.direction == direction and plan.day.line.calls_at(trip, stop))
+  trips.sort_by(trip => (trip.leaves, Int(trip.service)))
+  trips
 }
 
 // Whether the earlier trip gets to all of the later one's stops, and no later.
