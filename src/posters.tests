@@ -1,4 +1,10 @@
-import ./samples { express, plan_with, small_day, stopping }
+import ./input { build_day, read_day }
+import ./model
+import ./plan { plan_day }
+import ./poster_model { expected_posters }
+import ./printed
+import ./random_days { random_file }
+import ./samples { express, express_back, plan_with, small_day, stopping }
 
 fn sample_posters() -> List<Text> {
   poster_pages(plan_with(small_day(), [[express(485)], [stopping(485)]]))
@@ -50,4 +56,103 @@ test "a poster says so if there are no buses, or several at once" {
   expect sample_posters()[3].ends_with("\nNo buses are planned.\n")
   doubled = poster_pages(plan_with(small_day(), [[express(485)], [express(485)]]))
   expect doubled[0].contains("08:05   Express, 2 buses  08:25")
+}
+
+// N 5 is a minute too late for a bus at 00:02, and N 2 a minute too early for one that's in at
+// 00:24.
+const night_file = `
+  {
+    "date": "2027-03-13",
+    "stops": [
+      {
+        "name": "Aal",
+        "walks": {"1": 3, "2": 6},
+        "departures": [
+          {"train": "N 2", "time": "24:31", "platform": "2", "to": "Noord"},
+          {"train": "N 4", "time": "24:32", "platform": "2", "to": "Noord"},
+          {"train": "N 6", "time": "24:29", "platform": "1", "to": "West"},
+          {"train": "N 8", "time": "00:50", "platform": "1", "to": "West"}
+        ]
+      },
+      {
+        "name": "Cuijk",
+        "walks": {"1": 9, "2": 2},
+        "arrivals": [
+          {"train": "N 1", "time": "23:58", "platform": "2", "from": "Zuid"},
+          {"train": "N 3", "time": "23:51", "platform": "1", "from": "Oost"},
+          {"train": "N 5", "time": "23:52", "platform": "1", "from": "Zuid"},
+          {"train": "N 7", "time": "23:40", "platform": "2", "from": "Zuid"},
+          {"train": "N 9", "time": "24:05", "platform": "2", "from": "Oost"}
+        ]
+      }
+    ],
+    "roads": [{"from": "Aal", "to": "Cuijk", "minutes": 20, "minutes_back": 22}],
+    "buses": [
+      {"name": "B1", "seats": 50, "depot": "Cuijk", "from": "23:00", "until": "26:00"},
+      {"name": "B2", "seats": 50, "depot": "Cuijk", "from": "23:00", "until": "26:00"}
+    ],
+    "travelers": []
+  }
+  `
+
+test "a poster for the way back at midnight keeps each of several trains beside its own bus" {
+  plan = plan_with(read_day(night_file), [[express_back(1442)], [express_back(1449)]])
+  expect poster_pages(plan)[1] == """
+    REPLACEMENT BUSES from Cuijk to Aal
+    No trains between Aal and Cuijk, Saturday 2027-03-13
+    ====================================================
+
+    Train arriving         Leaves   Bus      Arrives  Onward from Aal
+    23:40 N 7 from Zuid    00:02+1  Express  00:24+1  00:29+1 N 6 to West, platform 1
+    23:51 N 3 from Oost                               00:32+1 N 4 to Noord, platform 2
+    23:58 N 1 from Zuid
+
+    23:52 N 5 from Zuid    00:09+1  Express  00:31+1
+    00:05+1 N 9 from Oost
+
+    """
+}
+
+test "whoever follows a printed poster has the file's full walk and margin" (seed: u64) {
+  file = random_file(seed)
+  for posted in poster_pages(plan_day(build_day(file))).map(text => printed.poster(text)) {
+    here = file.stops[model.position(file, posted.from)]
+    there = file.stops[model.position(file, posted.to)]
+    for bus in posted.departures {
+      for train in bus.from_trains {
+        entry = here.arrivals.filter(arrival => arrival.train == train.name)[0]
+        expect train.time == entry.time.minute
+        expect bus.leaves - train.time >= here.walks[entry.platform] + file.margin
+      }
+
+      for train in bus.onward_trains {
+        entry = there.departures.filter(onward => onward.train == train.name)[0]
+        expect train.time == entry.time.minute and train.platform == Text(entry.platform)
+        expect train.time - bus.arrives >= there.walks[entry.platform] + file.margin
+      }
+    }
+  }
+}
+
+test "the printed posters have just the model's buses and connections" (seed: u64) {
+  file = random_file(seed)
+  plan = plan_day(build_day(file))
+  expect poster_pages(plan).map(text => printed.poster(text)) == expected_posters(file, plan.duties)
+}
+
+test "a poster gives the model's minutes to each later stop on the way" (seed: u64) {
+  file = random_file(seed)
+  for text in poster_pages(plan_day(build_day(file))) {
+    posted = printed.poster(text)
+    if posted.departures.all(bus => bus.is_express) { continue }
+    var trip = stopping(0)
+    if posted.to == file.stops[0].name { trip.direction = :inbound }
+    calls = model.calls(file, trip)
+    here = calls.find_where(call => call.stop == posted.from) else panic("it calls everywhere")
+    title = "Stopping buses also call at"
+    expect printed.rows(text, title).map(row => "{row[title]}: {row["After"]}")
+      == calls[here + 1..calls.size - 1].map(
+        call => "{call.stop}: {call.arrives - calls[here].leaves} min"
+      )
+  }
 }
