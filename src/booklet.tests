@@ -1,5 +1,10 @@
+import ./day_file { BusEntry, DayFile }
 import ./input { build_day }
+import ./line { Trip }
+import ./model { BusTrip, Traveler }
 import ./plan { plan_day }
+import ./poster_model { expected_posters }
+import ./printed { Drive, between }
 import ./random_days { random_file }
 
 test "any day prints, with a page for each poster and each bus that's used" (seed: u64) {
@@ -8,4 +13,183 @@ test "any day prints, with a page for each poster and each bus that's used" (see
   posters = 2 * (file.stops.size - 1)
   sheets = plan.duties.count(trips => not trips.is_empty())
   expect print_out(plan, none).split_text(page_break).size == 2 + posters + sheets
+}
+
+// The rest of this file sees only a day's file and the text that's printed for it.
+
+// None for an empty drive.
+fn trip_of(file: DayFile, drive: Drive) -> Trip? {
+  if drive.kind == "Empty" { return none }
+  expect drive.kind == "Express" or drive.kind == "Stopping"
+  Trip {
+    direction: if drive.rows[0]["Place"] == file.stops[0].name { :outbound } else { :inbound },
+    service: if drive.kind == "Express" { :express } else { :stopping },
+    leaves: printed.time(drive.rows[0]["Leave"]),
+  }
+}
+
+// `sheets` and `duties` have an item for each bus in the file, which is empty if it isn't used.
+data Booklet { summary: Text, posters: List<Text>, sheets: List<Text>, duties: List<List<Trip>> }
+
+fn booklet_for(file: DayFile) -> Booklet {
+  text = print_out(plan_day(build_day(file)), none)
+  all_pages = text.split_text(page_break).map(page => Text(page))
+  sheets = file.buses.map(bus => {
+    all_pages
+      .filter(page => page.starts_with("DRIVER SHEET for bus {bus.name}, {bus.seats} seats\n"))
+      .join("")
+  })
+
+  Booklet {
+    summary: all_pages[0],
+    posters: all_pages.filter(page => page.starts_with("REPLACEMENT BUSES")),
+    duties: sheets.map(sheet => printed.drives(sheet).filter_map(drive => trip_of(file, drive))),
+    sheets,
+  }
+}
+
+// Does what the sheet says, a row at a time.
+fn follow_sheet(file: DayFile, bus: BusEntry, sheet: Str) {
+  var place = Text(bus.depot), driven = 0
+  var now = printed.time(between(sheet, "Start at {bus.depot} at ", ","))
+  expect now >= bus.from.minute
+  for drive in printed.drives(sheet) {
+    expect drive.rows[0]["Place"] == place
+    sets_off = printed.time(drive.rows[0]["Leave"])
+    if trip_of(file, drive) is some(trip) {
+      expect drive.rows.map(row => row["Place"]) == model.calls(file, trip).map(call => call.stop)
+      expect printed.time(drive.rows[0]["Arrive"]) == now and sets_off - now >= file.turnaround
+    } else {
+      expect sets_off == now
+    }
+
+    for at in 1..drive.rows.size {
+      leaves = printed.time(drive.rows[at - 1]["Leave"])
+      if at > 1 { expect leaves - now == file.dwell }
+      now = printed.time(drive.rows[at]["Arrive"])
+      expect now - leaves == model.road_minutes(file, place, drive.rows[at]["Place"])
+      place = drive.rows[at]["Place"]
+    }
+
+    driven += now - sets_off
+  }
+
+  expect place == bus.depot and now <= bus.until.minute
+  expect printed.time(between(sheet, "end there at ", ".")) == now
+  expect sheet.contains(", {driven} minutes on the road")
+}
+
+test "a driver who follows a sheet keeps to the file's roads, turnaround and hours" (seed: u64) {
+  file = random_file(seed)
+  for bus, sheet in booklet_for(file).sheets {
+    if sheet != "" { follow_sheet(file, file.buses[bus], sheet) }
+  }
+}
+
+test "a sheet has the model's travelers getting on and off at each stop" (seed: u64) {
+  file = random_file(seed)
+  booklet = booklet_for(file)
+  travelers = model.travel(file, booklet.duties)
+  for bus, sheet in booklet.sheets {
+    for drive in printed.drives(sheet) {
+      bus_trip = BusTrip { bus, trip: trip_of(file, drive) else continue }
+      flows =
+        travelers.filter(one => one.seated_on == bus_trip).map(one => file.travelers[one.flow])
+      for row in drive.rows {
+        expect count_in(row["On"]) == flows.count(flow => flow.from == row["Place"])
+        expect count_in(row["Off"]) == flows.count(flow => flow.to == row["Place"])
+      }
+    }
+  }
+}
+
+fn count_in(cell: Str) -> Int {
+  if cell == "" { 0 } else { printed.number(cell) }
+}
+
+test "the posters show just the trips that are on the driver sheets" (seed: u64) {
+  file = random_file(seed)
+  booklet = booklet_for(file)
+  expect booklet.posters.map(page => printed.poster(page)) == expected_posters(file, booklet.duties)
+}
+
+// The row that the summary should have for a trip on a sheet.
+fn summary_row(bus: BusEntry, drive: Drive) -> List<Text> {
+  var on_board = 0, most = 0
+  for row in drive.rows {
+    on_board += count_in(row["On"]) - count_in(row["Off"])
+    most = max(most, on_board)
+  }
+
+  expect on_board == 0 and most <= bus.seats
+  first = drive.rows[0]
+  last = drive.rows[drive.rows.size - 1]
+  [
+    first["Leave"],
+    first["Place"],
+    last["Arrive"],
+    last["Place"],
+    drive.kind,
+    bus.name,
+    "{most} of {bus.seats}",
+  ]
+}
+
+test "the summary has the sheets' trips, each with the most seats that are taken at once" (
+  seed: u64,
+) {
+  file = random_file(seed)
+  booklet = booklet_for(file)
+  var expected = List<List<Text>>()
+  for bus, sheet in booklet.sheets {
+    for drive in printed.drives(sheet) {
+      if drive.kind != "Empty" { expected.push(summary_row(file.buses[bus], drive)) }
+    }
+  }
+
+  expect printed.rows(booklet.summary, "Leaves").map(row => row.values()).sorted()
+    == expected.sorted()
+  expresses = booklet.duties.sum(trips => trips.count(trip => trip.service is :express))
+  expect booklet.summary.contains(" {expresses} express, {expected.size - expresses} stopping")
+  expect booklet.summary.contains(
+    " {booklet.sheets.count(sheet => sheet != "")} of {file.buses.size} used"
+  )
+}
+
+// The stop, the time and the destination of each of these travelers.
+fn journeys_of(file: DayFile, travelers: [Traveler]) -> List<(Text, Int, Text)> {
+  travelers
+    .map(one => {
+      flow = file.travelers[one.flow]
+      to = if flow.onward_to is some(onward) { "{onward} via {flow.to}" } else { "{flow.to}" }
+      (Text(flow.from), one.sets_out, to)
+    })
+    .sorted()
+}
+
+// The same, for each traveler in one of the summary's tables.
+fn journeys_listed(summary: Str, title: Str) -> List<(Text, Int, Text)> {
+  printed.rows(summary, title)
+    .flat_map(row => {
+      List.filled(
+        printed.number(row[title]),
+        (row["From"], printed.time(row["Time"].cut(' ').0), row["To"]),
+      )
+    })
+    .sorted()
+}
+
+test "the summary lists just the travelers whom the sheets' trips let down" (seed: u64) {
+  file = random_file(seed)
+  booklet = booklet_for(file)
+  travelers = model.travel(file, booklet.duties)
+  waiting = travelers.filter(one => one.seated_on is none)
+  too_late = travelers.filter(
+    one => one.seated_on is some(on) and model.extra_minutes(file, one, on.trip) is none
+  )
+  expect between(booklet.summary, "Travelers: ", "\n")
+    == "{travelers.size} expected, {travelers.size - waiting.size} seated, {waiting.size} left waiting"
+  expect journeys_listed(booklet.summary, "Left waiting") == journeys_of(file, waiting)
+  expect journeys_listed(booklet.summary, "Too late for the last train")
+    == journeys_of(file, too_late)
 }

@@ -28,7 +28,7 @@ fn expect_seated_as_in_model(file: DayFile, plan: Plan) {
 
 fn all_day_buses(count: Size, depot: Str) -> List<BusEntry> {
   List.filled_by(count, number => BusEntry {
-    name: "B{number}",
+    name: "Spare {number}",
     seats: 20,
     depot,
     from: ClockTime { minute: 0 },
@@ -57,7 +57,7 @@ test "buses that arrive in the same minute, or a minute apart, fill as in the mo
 
 test "with buses to spare, everyone whom a bus can reach in time is seated" (seed: u64) {
   var file = random_file(seed)
-  file.buses = all_day_buses(60, "S0")
+  file.buses.append(all_day_buses(60, "S0"))
   plan = plan_day(build_day(file))
   for at, group in plan.day.groups {
     // A bus that sets out at midnight can pass any stop, either way, by three o'clock.

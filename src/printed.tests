@@ -111,3 +111,16 @@ fn posted_train(text: Str, preposition: Str) -> PostedTrain? {
     platform,
   }
 }
+
+// A trip or an empty drive on a driver sheet, with a row for each place.
+pub data Drive { kind: Text, rows: List<Row> }
+
+pub fn drives(sheet: Str) -> List<Drive> {
+  var found = List<Drive>()
+  for row in rows(sheet, "Drive") {
+    if row["Drive"] != "" { found.push(Drive { kind: row["Drive"], rows: [] }) }
+    found[found.size - 1].rows.push(row)
+  }
+
+  found
+}

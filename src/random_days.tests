@@ -13,7 +13,7 @@ pub fn random_file(seed: u64) -> DayFile {
   var maker = Maker { rng: random.new(seed), start: 0 }
   maker.start = [0, 8 * 60, 22 * 60][maker.rng.below(3)]
   last = maker.rng.between(1, 4)
-  DayFile {
+  var file = DayFile {
     date: time.Date.of(2027, 3, 13) else panic("that's a date"),
     stops: List.filled_by(last + 1, at => {
       if at == 0 or at == last { maker.end_station(at) } else { StopEntry { name: "S{at}" } }
@@ -27,6 +27,24 @@ pub fn random_file(seed: u64) -> DayFile {
     max_wait: maker.rng.below(6) * 10,
     bus_minute_cost: maker.rng.below(3) * 10,
     search_tries: u32(maker.rng.below(3) * 500),
+  }
+
+  if not file.buses.is_empty() and maker.rng.chance(0.5) { maker.add_garage(edit file) }
+  file
+}
+
+// Moves the first bus to a depot off the line. Its roads may make a shortcut between two stops.
+fn Maker.add_garage(edit self, edit file: DayFile) {
+  file.buses[0].depot = "Garage"
+  nearest = @rng.below(file.stops.size)
+  for at, stop in file.stops {
+    if at != nearest and @rng.chance(0.5) { continue }
+    file.roads.push(RoadEntry {
+      from: "Garage",
+      to: stop.name,
+      minutes: @rng.between(1, 20),
+      minutes_back: @rng.between(1, 20),
+    })
   }
 }
 
