@@ -187,8 +187,9 @@ test "the summary lists just the travelers whom the sheets' trips let down" (see
   too_late = travelers.filter(
     one => one.seated_on is some(on) and model.extra_minutes(file, one, on.trip) is none
   )
+  seated = travelers.size - waiting.size
   expect between(booklet.summary, "Travelers: ", "\n")
-    == "{travelers.size} expected, {travelers.size - waiting.size} seated, {waiting.size} left waiting"
+    == "{travelers.size} expected, {seated} seated, {waiting.size} left waiting"
   expect journeys_listed(booklet.summary, "Left waiting") == journeys_of(file, waiting)
   expect journeys_listed(booklet.summary, "Too late for the last train")
     == journeys_of(file, too_late)

@@ -3,8 +3,9 @@
 import json
 import os
 import random
-import re
 import subprocess
+
+from pages import check_pages
 
 
 def clock(minute):
@@ -60,23 +61,16 @@ def full_day(stop_count, trains_per_hour, bus_count):
     return dict(date="2027-03-13", stops=stops, roads=roads, buses=buses, travelers=travelers)
 
 
-def check_sheet(sheet):
-    """Follows a driver sheet, and returns how many travelers get on."""
-    seats = int(re.search(r"(\d+) seats", sheet)[1])
-    titles, *rows = sheet[sheet.index("Drive "):].splitlines()
-    counts_at = titles.index("Off")
-    now = on_board = boarded = 0
-    for row in rows:
-        for hour, minute, days in re.findall(r"(\d\d):(\d\d)(?:\+(\d))?", row):
-            time = int(days or 0) * 1440 + int(hour) * 60 + int(minute)
-            assert time >= now, f"the bus goes back in time: {row}"
-            now = time
-        off, on = row[counts_at:counts_at + 3].strip(), row[counts_at + 3:].strip()
-        boarded += int(on or 0)
-        on_board += int(on or 0) - int(off or 0)
-        assert 0 <= on_board <= seats, f"{on_board} travelers on {seats} seats: {row}"
-    assert on_board == 0, "travelers are taken to the depot"
-    return boarded
+def day_in_shifts():
+    """Buses come from a garage for eight hours each, and the way back is slower."""
+    day = full_day(stop_count=5, trains_per_hour=6, bus_count=60)
+    for road in day["roads"]:
+        road["minutes_back"] = road["minutes"] + 2
+    day["roads"].append({"from": "Garage", "to": "S1", "minutes": 12, "minutes_back": 17})
+    for n, bus in enumerate(day["buses"]):
+        start = (4 + n % 6 * 3) * 60
+        bus.update({"depot": "Garage", "from": clock(start), "until": clock(start + 8 * 60)})
+    return day | {"margin": 3, "turnaround": 7, "dwell": 2, "search_tries": 20_000}
 
 
 def check_day(day, exit_code):
@@ -84,14 +78,11 @@ def check_day(day, exit_code):
         json.dump(day, file)
     run = subprocess.run([os.environ["PROGRAM"], "day.json"], capture_output=True, text=True)
     assert run.returncode == exit_code, run.stderr
-    sheets = [page for page in run.stdout.split("\f\n") if page.startswith("DRIVER SHEET")]
-    seated = sum(check_sheet(sheet) for sheet in sheets)
-    left_waiting = int(re.search(r"(\d+) left waiting", run.stdout)[1])
-    counts = [flow.get("off_trains") or flow["at_stop"] for flow in day["travelers"]]
-    assert seated + left_waiting == sum(sum(each.values()) for each in counts)
+    check_pages(day, run.stdout)
 
 
 if __name__ == "__main__":
     check_day(full_day(stop_count=5, trains_per_hour=4, bus_count=13), exit_code=0)
     too_few_buses = full_day(stop_count=5, trains_per_hour=4, bus_count=4)
     check_day(too_few_buses | {"search_tries": 20_000}, exit_code=1)
+    check_day(day_in_shifts(), exit_code=0)
