@@ -1,11 +1,12 @@
 #!/usr/bin/env python3
-# Plans a busy twenty-hour day with the built program, $PROGRAM, and checks the printed pages.
+# Plans busy twenty-hour days with the built program, $PROGRAM. It checks the printed pages, and how
+# good each plan is.
 import json
 import os
 import random
 import subprocess
 
-from pages import check_pages
+from pages import check_pages, measure
 
 
 def clock(minute):
@@ -73,16 +74,36 @@ def day_in_shifts():
     return day | {"margin": 3, "turnaround": 7, "dwell": 2, "search_tries": 20_000}
 
 
-def check_day(day, exit_code):
+def check_day(day, exit_code, **limits):
     with open("day.json", "w") as file:
         json.dump(day, file)
     run = subprocess.run([os.environ["PROGRAM"], "day.json"], capture_output=True, text=True)
     assert run.returncode == exit_code, run.stderr
     check_pages(day, run.stdout)
+    measured = measure(run.stdout)
+    for name, limit in limits.items():
+        assert measured[name] <= limit, f"the plan got worse: {name} is over {limit} in {measured}"
 
 
+# Each limit is at or just above the worst that eight seeds for the search gave, so a change that
+# only reshuffles the search should pass. Skipping the search doesn't, and nor does a score that
+# ignores extra journey time or the cost of calling out a bus.
 if __name__ == "__main__":
-    check_day(full_day(stop_count=5, trains_per_hour=4, bus_count=13), exit_code=0)
+    enough_buses = full_day(stop_count=5, trains_per_hour=4, bus_count=13)
+    check_day(
+        enough_buses, exit_code=0,
+        buses=12, driving=8300, average_extra=25, worst_flow_extra=32, worst_extra=55,
+    )
+
+    buses_to_spare = full_day(stop_count=5, trains_per_hour=4, bus_count=25)
+    check_day(
+        buses_to_spare, exit_code=0,
+        buses=12, driving=7800, average_extra=25.5, worst_flow_extra=33, worst_extra=55,
+    )
+
     too_few_buses = full_day(stop_count=5, trains_per_hour=4, bus_count=4)
-    check_day(too_few_buses | {"search_tries": 20_000}, exit_code=1)
+    check_day(
+        too_few_buses | {"search_tries": 20_000}, exit_code=1, left_waiting=3150, average_extra=43
+    )
+
     check_day(day_in_shifts(), exit_code=0)

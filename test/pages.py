@@ -153,3 +153,24 @@ def check_pages(day, output):
     [summary] = pages_titled(output, "PLAN")
     check_summary(day, summary, trips)
     check_posters(day, pages_titled(output, "REPLACEMENT BUSES"), trips)
+
+
+def measure(output):
+    """What a plan costs its operator and its travelers, in minutes unless it's a count."""
+    [delays] = pages_titled(output, "EXTRA JOURNEY TIME")
+    flows = [flow for flow in table(delays, "From") if flow["Average"] != "-"]
+    averages = [int(flow["Average"]) for flow in flows]
+    served = [
+        int(flow["Travelers"]) - int(flow["Left waiting"]) - int(flow["Too late"]) for flow in flows
+    ]
+    return {
+        "buses": len(pages_titled(output, "DRIVER SHEET")),
+        "driving": sum(
+            int(re.search(r"(\d+) minutes on the road", sheet)[1])
+            for sheet in pages_titled(output, "DRIVER SHEET")
+        ),
+        "left_waiting": int(re.search(r"(\d+) left waiting", output)[1]),
+        "average_extra": sum(extra * count for extra, count in zip(averages, served)) / sum(served),
+        "worst_flow_extra": max(averages),
+        "worst_extra": max(int(flow["Most"]) for flow in flows),
+    }
