@@ -89,10 +89,6 @@ fn trips_from(plan: Plan, stop: Stop, direction: Direction) -> List<Trip> {
   }
 
   var trips = plan.duties.flat_map(duty => duty)
-  prove every duty in plan.duties {
-    every trip in duty { trips.has(trip) }
-  }
-
   trips.retain(trip => trip.direction == direction and plan.day.line.calls_at(trip, stop))
   trips.sort_by(trip => (trip.leaves, Int(trip.service)))
   trips

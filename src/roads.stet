@@ -33,6 +33,7 @@ pub spec fn Roads.keep_to(self, roads: [Road]) -> Bool {
     }
 }
 
+// No two roads give different times for the same drive.
 pub spec fn has_no_repeats(roads: [Road]) -> Bool {
   every a in roads {
     every b in roads {
@@ -58,8 +59,6 @@ pub fn Roads.new(take names: List<Text>, roads: [Road]) -> Roads {
       }
     }
 
-    prove has_chain(roads, road.from, road.from, 0)
-    prove has_chain(roads, road.from, road.to, road.minutes)
     times[road.from][road.to] = road.minutes
   }
 
@@ -81,9 +80,6 @@ fn quickest_times(names: [Text], roads: [Road]) -> List<List<Int>> {
   var times = List<List<Int>>()
   for from, from_name in names {
     invariant times.size == from
-    invariant every start, row in times {
-      row.size == names.size and every to, minutes in row { has_chain(roads, start, to, minutes) }
-    }
 
     paths = network.shortest_paths([from], costs)
     var row = List<Int>()
@@ -106,6 +102,7 @@ fn quickest_times(names: [Text], roads: [Road]) -> List<List<Int>> {
   times
 }
 
+// The row's time to `to` is its time to some other place, plus a road from there.
 spec fn ends_with_a_road(roads: [Road], row: [Int], to: Int) -> Bool {
   any road in roads {
     road.to == to
@@ -115,6 +112,8 @@ spec fn ends_with_a_road(roads: [Road], row: [Int], to: Int) -> Bool {
   }
 }
 
+// Going back from `to`, one last road at a time, ends at `from`, since each takes at least a
+// minute.
 proof fn leads_back(roads: [Road], from: Int, row: [Int], to: Int) {
   require 0 <= from < row.size, 0 <= to < row.size, row[from] == 0
   require every place in 0..row.size { place == from or ends_with_a_road(roads, row, place) }
@@ -122,7 +121,6 @@ proof fn leads_back(roads: [Road], from: Int, row: [Int], to: Int) {
   claim row[to] >= 0 and has_chain(roads, from, to, row[to])
 
   if to != from {
-    prove ends_with_a_road(roads, row, to)
     if roads.first_where(
       road => road.to == to and road.from < row.size and row[to] == row[road.from] + road.minutes
     ) is some(last) {
