@@ -11,6 +11,11 @@ test "the average is by traveler, and rounded up" {
   expect spread(Map.of_pairs([(0, 9), (1, 1)]))?.average == 1
 }
 
+test "a bus that beats the train saves time, and its average is still rounded up" {
+  expect show_extra(-3) == "-3" and show_extra(0) == "0" and show_extra(3) == "+3"
+  expect spread(Map.of_pairs([(-2, 9), (-1, 1)])) == Extra { least: -2, average: -1, most: -1 }
+}
+
 test "the page shows who isn't covered by its times" {
   expect delays_page(plan_with(small_day(), [[express(486)], [express(518)]])) == """
     EXTRA JOURNEY TIME

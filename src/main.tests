@@ -30,6 +30,16 @@ test "a plan that lets someone down is printed, with a warning" with scenarios {
   })
 }
 
+test "with no buses, everyone is left waiting, and that alone is a warning" with scenarios {
+  with_tool(() => {
+    scenarios.write_file("none.json", small_file.replace("12:00", "07:01"))
+    result = run_command("none.json")
+    expect result.exit_code == 1 and result.stdout.contains("0 seated, 97 left waiting")
+    expect result.stderr
+      == "busplan: 97 travelers left waiting, and 0 too late for the last train\n"
+  })
+}
+
 test "parts that are printed by separate runs are of the same plan" with scenarios {
   with_tool(() => {
     parts = Part.all.map(part => run_command("good.json --only {part.name}").stdout)

@@ -156,3 +156,23 @@ test "a poster gives the model's minutes to each later stop on the way" (seed: u
       )
   }
 }
+
+test "a poster gives the extra times of just the journeys that start on its buses" (seed: u64) {
+  file = random_file(seed)
+  plan = plan_day(build_day(file))
+  for text in poster_pages(plan) {
+    posted = printed.poster(text)
+    here = model.position(file, posted.from)
+    var expected = List<List<Text>>()
+    for at, flow in file.travelers {
+      is_this_way =
+        (model.position(file, flow.to) > here) == (model.position(file, posted.to) > here)
+      if flow.from != posted.from or not is_this_way { continue }
+      extra = delay_of(plan, at).extra else continue
+      to = if flow.onward_to is some(onward) { "{onward} via {flow.to}" } else { "{flow.to}" }
+      expected.push([to, "{show_extra(extra.average)} min", "{show_extra(extra.most)} min"])
+    }
+
+    expect printed.rows(text, "Extra journey time to").map(row => row.values()) == expected
+  }
+}
