@@ -26,8 +26,9 @@ pub type Line {
   pub readonly stops: Stops,
   pub readonly roads: Roads,
   pub readonly dwell: Minutes,
-  timings: [Timing; 2],
+  timings: List<Timing>,
 }
+  claim @timings.size == 2
   claim @timings[0].follows(@roads, @dwell, 0, @stops.size - 1)
   claim @timings[1].follows(@roads, @dwell, @stops.size - 1, 0)
 
@@ -81,7 +82,7 @@ spec fn Timing.follows(self, roads: Roads, dwell: Int, from: Int, to: Int) -> Bo
 // A stopping bus stands for `dwell` minutes at each stop between the ends.
 pub fn Line.new(take stops: Stops, take roads: Roads, dwell: Minutes) -> Line {
   last = stops.size - 1
-  timings = [Timing(roads, dwell, 0, last), Timing(roads, dwell, last, 0)]
+  timings: List<Timing> = [Timing(roads, dwell, 0, last), Timing(roads, dwell, last, 0)]
   Line { stops, roads, dwell, timings }
 }
 
