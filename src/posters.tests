@@ -113,6 +113,16 @@ test "a poster for the way back at midnight keeps each of several trains beside 
     """
 }
 
+test "a train that leaves before the bus is in, because the clocks go forward, isn't advertised" {
+  source = night_file
+    .replace("03-13", "03-27")
+    .replace("26:00", "29:00")
+    .replace("24:31", "27:10")
+    .replace("24:32", "27:20")
+  poster = poster_pages(plan_with(read_day(source), [[express_back(25 * 60 + 50)]]))[1]
+  expect poster.contains("01:50+1  Express  03:12+1  03:20+1 N 4 to Noord")
+}
+
 test "whoever follows a printed poster has the file's full walk and margin" (seed: u64) {
   file = random_file(seed)
   for posted in poster_pages(plan_day(build_day(file))).map(text => printed.poster(text)) {
