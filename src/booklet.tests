@@ -1,5 +1,8 @@
+import json
+import time { Date }
 import ./day_file { BusEntry, DayFile }
-import ./input { build_day }
+import ./dutch_time { as_in_file, as_printed, rewrite_times }
+import ./input { build_day, read_day }
 import ./line { Trip }
 import ./model { BusTrip, Traveler }
 import ./plan { plan_day }
@@ -193,4 +196,26 @@ test "the summary lists just the travelers whom the sheets' trips let down" (see
   expect journeys_listed(booklet.summary, "Left waiting") == journeys_of(file, waiting)
   expect journeys_listed(booklet.summary, "Too late for the last train")
     == journeys_of(file, too_late)
+}
+
+// The lines that are printed if all of the file happens `delay` minutes later, counting from this
+// date's midnight. They're without their padding, and without the date.
+fn lines_on(date: Date, file: DayFile, delay: Int) -> List<Text> {
+  source = json.encode(DayFile { ..file, date })
+  moved = rewrite_times(source, "\"", minute => as_in_file(date, minute + delay))
+  print_out(plan_day(read_day(moved)), none)
+    .lines()
+    .filter(line => not line.starts_with("No trains") and not line.starts_with("="))
+    .map(line => line.words().list().join(" "))
+}
+
+test "a change of the clocks alters how times are written, and nothing else" (
+  seed: u64,
+  delay: u8,
+) {
+  file = random_file(seed)
+  text = each("2027-03-27", "2027-03-28", "2027-10-30", "2027-10-31")
+  date = Date.parse(text) else panic("that's a date")
+  expect lines_on(date, file, delay) == lines_on(file.date, file, delay)
+    .map(line => rewrite_times(line, " ", minute => as_printed(date, minute)))
 }
