@@ -38,4 +38,3 @@
   they catch. The usual one is the first to leave once they'd have arrived by rail, and a file is
   refused if there's none.
 - Average extra times are rounded up to a whole minute.
-- Times are minutes on one clock, with no allowance for the night when the clocks change.

@@ -1,4 +1,6 @@
 // Times of the service day. The planner counts in whole minutes since the day's first midnight.
+import time { Date }
+import zone
 
 const minutes_per_day = 24 * 60
 
@@ -7,24 +9,31 @@ pub type Minutes = Int where 0 <= it <= minutes_per_day
 
 pub type TravelMinutes = Minutes where it >= 1
 
-// A time as the file gives it. The service day runs on into the night, so 00:15 on the next
-// morning is written 24:15.
-pub data ClockTime { minute: Int }
+pub type Season = summer | winter
+
+// A time as a clock shows it. The service day runs on into the night, so 00:15 on the next morning
+// is written 24:15. It has a season only in the hour that comes twice when the clocks go back.
+pub data ClockTime { minute: Int, season: Season? = none }
 
 pub ClockTime is Shown {
-  fn text(self) -> Text { hours_and_minutes(@minute) }
+  fn text(self) -> Text {
+    hours_and_minutes(@minute) + (@season.map(season => " {season.name}") else "")
+  }
 }
 
 pub ClockTime is FromText {
   misfit = "must be a time from 00:00 to 47:59"
 
   fn read(text: Str) -> ClockTime? {
-    (hour_digits, some(minute_digits)) = text.cut(':') else return none
+    (digits, word) = text.cut(' ')
+    (hour_digits, some(minute_digits)) = digits.cut(':') else return none
     if hour_digits.size > 2 or minute_digits.size != 2 { return none }
     hour = try hour_digits.parse_digits(10)
     minute = try minute_digits.parse_digits(10)
     if hour >= 48 or minute >= 60 { return none }
-    ClockTime { minute: Int(hour) * 60 + Int(minute) }
+    var time = ClockTime { minute: Int(hour) * 60 + Int(minute) }
+    if word is some(name) { time.season = try Season.from_name(name) }
+    time
   }
 }
 
@@ -32,10 +41,49 @@ fn hours_and_minutes(minutes: Int) -> Text {
   "{(minutes / 60).zero_pad(2)}:{(minutes % 60).zero_pad(2)}"
 }
 
-// Shows a time as a station clock does, with +1 if it's after midnight.
-pub fn show_time(time: Int) -> Text {
-  require time >= 0
+// Whether the clocks move by an hour during the service day, and how long after it began.
+pub type DayClock = steady | forward(Int) | back(Int)
 
-  on_the_clock = hours_and_minutes(time % minutes_per_day)
-  if time < minutes_per_day { on_the_clock } else { "{on_the_clock}+{time / minutes_per_day}" }
+const dutch_zone = "CET-1CEST,M3.5.0,M10.5.0/3"
+
+pub fn DayClock.new(date: Date) -> DayClock {
+  dutch = zone.parse_posix(dutch_zone) else panic("that's a time zone")
+  midnight = dutch.start_of_day(date)
+  change = dutch.next_change(midnight) else return :steady
+  minute = (change - midnight).seconds() / 60
+  if minute >= 2 * minutes_per_day { return :steady }
+  if dutch.offset_at(change).dst { :forward(minute) } else { :back(minute) }
+}
+
+// What the clocks show this long after the day's first midnight.
+pub fn DayClock.reading(self, minute: Int) -> ClockTime {
+  match self {
+    :forward(at) if minute >= at => ClockTime { minute: minute + 60 }
+    :back(at) if minute >= at + 60 => ClockTime { minute: minute - 60 }
+    :back(at) if minute >= at => ClockTime { minute: minute - 60, season: :winter }
+    :back(at) if minute >= at - 60 => ClockTime { minute, season: :summer }
+    else => ClockTime { minute }
+  }
+}
+
+// How long after the day's first midnight the clocks show this time, if they ever do.
+pub fn DayClock.minute_of(self, time: ClockTime) -> Int? {
+  claim if result is some(minute) { @reading(minute) == time }
+
+  for shift in [0, -60, 60] {
+    if @reading(time.minute + shift) == time { return time.minute + shift }
+  }
+
+  none
+}
+
+// Shows a time as a station clock does, with +1 if it's after midnight.
+pub fn DayClock.show(self, minute: Int) -> Text {
+  require minute >= 0
+
+  time = @reading(minute)
+  var text = hours_and_minutes(time.minute % minutes_per_day)
+  if time.minute >= minutes_per_day { text.add("+{time.minute / minutes_per_day}") }
+  if time.season is some(season) { text.add(" ({season.name} time)") }
+  text
 }

@@ -1,6 +1,7 @@
 test "every time of the service day reads back" {
+  season: Season? = each(none, :summer, :winter)
   for minute in 0..48 * 60 {
-    time = ClockTime { minute }
+    time = ClockTime { minute, season }
     expect ClockTime.read("{time}") == time
   }
 }
@@ -13,7 +14,23 @@ test "anything else isn't a time" {
 }
 
 test "a time after midnight is marked" {
-  expect show_time(0) == "00:00"
-  expect show_time(1439) == "23:59"
-  expect show_time(1440) == "00:00+1"
+  expect DayClock.steady.show(0) == "00:00"
+  expect DayClock.steady.show(1439) == "23:59"
+  expect DayClock.steady.show(1440) == "00:00+1"
+}
+
+test "only a season may follow a time" {
+  expect ClockTime.read(each("02:30 ", "02:30 pm", "02:30 winter time", " winter")) is none
+}
+
+test "the clocks change in the night before the last Sunday of March and of October" {
+  (date, expected) = each(
+    ("2027-03-26", DayClock.steady),
+    ("2027-03-27", DayClock.forward(26 * 60)),
+    ("2027-03-29", DayClock.steady),
+    ("2027-10-31", DayClock.back(3 * 60)),
+    ("0000-01-01", DayClock.steady),
+    ("9999-12-31", DayClock.steady),
+  )
+  expect DayClock(Date.parse(date) else panic("that's a date")) == expected
 }

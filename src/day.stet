@@ -1,7 +1,7 @@
-// All that's known about one day of the closure before it's planned. Times are minutes since
-// midnight.
+// All that's known about one day of the closure before it's planned. Times are the minutes that
+// have passed since midnight, whatever the clocks do.
 import time
-import ./clock { Minutes }
+import ./clock { DayClock, Minutes }
 import ./line { Line, Stop }
 import ./roads { Place }
 
@@ -38,6 +38,7 @@ pub data Group { flow: Size, count: Headcount, start: Start, usual_end: Int }
 
 pub data Day {
   date: time.Date,
+  clock: DayClock,
   line: Line,
   arrivals: List<Train>,
   departures: List<Train>,

@@ -1,5 +1,4 @@
 // Driver sheets: one for each bus that's used, from leaving the depot to getting back.
-import ./clock { show_time }
 import ./day { Day }
 import ./duties { driving_minutes }
 import ./page
@@ -39,7 +38,7 @@ fn driver_sheet(plan: Plan, at: Size) -> Text {
   depot = day.line.roads.names[bus.depot]
   driving = driving_minutes(day, bus, plan.duties[at])
   page.heading(day, "DRIVER SHEET for bus {bus.name}, {bus.seats.with_noun("seat")}")
-    + "\nStart at {depot} at {show_time(starts)}, and end there at {show_time(ends)}.\n"
+    + "\nStart at {depot} at {day.clock.show(starts)}, and end there at {day.clock.show(ends)}.\n"
     + "{runs.size.with_noun("trip")}, {driving} minutes on the road.\n"
     + page.columns(["Drive", "Place", "Arrive", "Leave", "Off", "On"], rows, [
       :left,
@@ -55,8 +54,8 @@ fn empty_drive(day: Day, from: Place, to: Place, leaves: Int) -> List<List<Text>
   if from == to { return [] }
   [
     [],
-    ["Empty", day.line.roads.names[from], "", show_time(leaves)],
-    ["", day.line.roads.names[to], show_time(leaves + day.line.roads.minutes(from, to))],
+    ["Empty", day.line.roads.names[from], "", day.clock.show(leaves)],
+    ["", day.line.roads.names[to], day.clock.show(leaves + day.line.roads.minutes(from, to))],
   ]
 }
 
@@ -72,8 +71,8 @@ fn trip_rows(day: Day, run: Run, at_origin: Int) -> List<List<Text>> {
     rows.push([
       if is_first { trip.service.title } else { "" },
       day.line.stops[stop],
-      show_time(if is_first { at_origin } else { day.line.arrival(trip, stop) }),
-      if is_last { "" } else { show_time(day.line.departure(trip, stop)) },
+      day.clock.show(if is_first { at_origin } else { day.line.arrival(trip, stop) }),
+      if is_last { "" } else { day.clock.show(day.line.departure(trip, stop)) },
       if is_first { "" } else { "{off}" },
       if is_last { "" } else { "{on}" },
     ])

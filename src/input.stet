@@ -1,6 +1,6 @@
 // Reads a day's file, looks up the names in it, and refuses one that contradicts itself.
 import json
-import ./clock { ClockTime }
+import ./clock { ClockTime, DayClock }
 import ./day { Bus, Day, Flow, Group, Onward, Train }
 import ./day_file { BusEntry, DayFile, FlowEntry, StopEntry }
 import ./input_rules {
@@ -21,7 +21,8 @@ pub fn read_day(source: Str) -> Day {
 pub fn build_day(file: DayFile) -> Day {
   // The planner's claims are about a Day. These say that its numbers are the file's.
   claim if succeeds {
-    result.margin == file.margin
+    result.clock == DayClock(file.date)
+      and result.margin == file.margin
       and result.turnaround == file.turnaround
       and result.max_wait == file.max_wait
       and result.line.dwell == file.dwell
@@ -31,16 +32,17 @@ pub fn build_day(file: DayFile) -> Day {
   claim if succeeds { result.line.stops.is_prefix_of(result.line.roads.names) }
   claim if succeeds { are_roads_of(file, result.line.roads) }
   claim if succeeds {
-    result.buses.size == file.buses.size
-      and every at, bus in result.buses { is_bus_of(file.buses[at], result.line.roads, bus) }
+    result.buses.size == file.buses.size and every at, bus in result.buses {
+      is_bus_of(file.buses[at], result.clock, result.line.roads, bus)
+    }
   }
 
   claim if succeeds {
-    every train in result.arrivals { is_arrival_in(file, train) }
+    every train in result.arrivals { is_arrival_in(file, result.clock, train) }
   }
 
   claim if succeeds {
-    every train in result.departures { is_departure_in(file, train) }
+    every train in result.departures { is_departure_in(file, result.clock, train) }
   }
 
   // Nobody is lost or counted twice.
@@ -53,9 +55,11 @@ pub fn build_day(file: DayFile) -> Day {
   refuse_repeats("stop", stops)
   refuse_repeats("bus", file.buses.map(bus => bus.name))
   roads = build_roads(file, stops)
+  clock = DayClock(file.date)
   var day = Day {
     date: file.date,
-    buses: file.buses.map(entry => build_bus(entry, roads)),
+    clock,
+    buses: file.buses.map(entry => build_bus(entry, clock, roads)),
     line: Line(stops, roads, file.dwell),
     arrivals: [],
     departures: [],
@@ -68,7 +72,7 @@ pub fn build_day(file: DayFile) -> Day {
     search_tries: file.search_tries,
   }
 
-  for station, entry in file.stops { add_trains(edit day, station, entry) }
+  for station in 0..file.stops.size { add_trains(edit day, file, station) }
   day.arrivals.sort_by(train => train.time)
   day.departures.sort_by(train => train.time)
   for entry in file.travelers { add_travelers(edit day, entry) }
@@ -117,8 +121,28 @@ fn build_roads(file: DayFile, stops: [Text]) -> Roads {
   Roads(places, roads) catch e { fail bad("no roads lead from {e.from} to {e.to}") }
 }
 
-fn build_bus(entry: BusEntry, roads: Roads) -> Bus {
-  if entry.until.minute <= entry.from.minute {
+// Which of two hours is meant is never guessed, since a connection may depend on it.
+fn find_minute(clock: DayClock, time: ClockTime) -> Int {
+  claim if succeeds { clock.reading(result) == time }
+
+  if clock.minute_of(time) is some(minute) { return minute }
+  if time.season is not none {
+    fail bad("{time} has a season, but that time doesn't come twice")
+  }
+
+  if clock is :forward(_) {
+    fail bad("there's no {time} that night, as the clocks go forward")
+  }
+
+  fail bad("the clocks go back that night, so write {time} summer or {time} winter")
+}
+
+fn build_bus(entry: BusEntry, clock: DayClock, roads: Roads) -> Bus {
+  claim if succeeds { is_bus_of(entry, clock, roads, result) }
+
+  from = find_minute(clock, entry.from)
+  until = find_minute(clock, entry.until)
+  if until <= from {
     fail bad("the hours of bus {entry.name} have to end after they begin (1 at night is 25:00)")
   }
 
@@ -126,12 +150,21 @@ fn build_bus(entry: BusEntry, roads: Roads) -> Bus {
     name: entry.name,
     seats: entry.seats,
     depot: find_place(roads.names, entry.depot),
-    from: entry.from.minute,
-    until: entry.until.minute,
+    from,
+    until,
   }
 }
 
-fn add_trains(edit day: Day, station: Stop, stop: StopEntry) {
+fn add_trains(edit day: Day, file: DayFile, station: Stop) {
+  claim every train in day.arrivals {
+    (old day.arrivals).has(train) or is_arrival_in(file, day.clock, train)
+  }
+
+  claim every train in day.departures {
+    (old day.departures).has(train) or is_departure_in(file, day.clock, train)
+  }
+
+  stop = file.stops[station]
   has_trains = not stop.arrivals.is_empty() or not stop.departures.is_empty()
   if has_trains and not day.line.is_end(station) {
     fail bad("{stop.name} has trains, but is inside the closed stretch")
@@ -140,18 +173,19 @@ fn add_trains(edit day: Day, station: Stop, stop: StopEntry) {
   refuse_repeats("at {stop.name}, the arrival of", stop.arrivals.map(entry => entry.train))
   for entry in stop.arrivals {
     day.arrivals.push(
-      build_train(stop, station, entry.train, entry.time, entry.platform, entry.from)
+      build_train(day.clock, stop, station, entry.train, entry.time, entry.platform, entry.from)
     )
   }
 
   for entry in stop.departures {
     day.departures.push(
-      build_train(stop, station, entry.train, entry.time, entry.platform, entry.to)
+      build_train(day.clock, stop, station, entry.train, entry.time, entry.platform, entry.to)
     )
   }
 }
 
 fn build_train(
+  clock: DayClock,
   stop: StopEntry,
   station: Stop,
   name: Str,
@@ -161,12 +195,12 @@ fn build_train(
 ) -> Train {
   // A train has the walk of its own platform. No walk is ever guessed.
   claim if succeeds {
-    stop.walks.get(platform) == result.walk and result.time == time.minute
+    stop.walks.get(platform) == result.walk and clock.reading(result.time) == time
   }
 
   walk = stop.walks.get(platform)
     else fail bad("{name} uses platform {platform} at {stop.name}, which has no walking time")
-  Train { name, station, time: time.minute, platform, walk, other_end }
+  Train { name, station, time: find_minute(clock, time), platform, walk, other_end }
 }
 
 fn find_stop(line: Line, name: Str) -> Stop {
@@ -193,25 +227,26 @@ fn add_travelers(edit day: Day, entry: FlowEntry) {
     train = day.arrivals.first_where(each => each.station == flow.from and each.name == name)
       else fail bad("travelers come off {name}, which isn't an arrival at {entry.from}")
     if count == 0 { continue }
-    usual_end = end_by_rail(entry, flow, train.time)
+    usual_end = end_by_rail(day.clock, entry, flow, train.time)
     day.groups.push(Group { flow: day.flows.size, count, start: :off_train(train), usual_end })
   }
 
   for time, count in entry.at_stop {
     if count == 0 { continue }
-    usual_end = end_by_rail(entry, flow, time.minute)
-    day.groups.push(Group { flow: day.flows.size, count, start: :at_stop(time.minute), usual_end })
+    minute = find_minute(day.clock, time)
+    usual_end = end_by_rail(day.clock, entry, flow, minute)
+    day.groups.push(Group { flow: day.flows.size, count, start: :at_stop(minute), usual_end })
   }
 
   day.flows.push(flow)
 }
 
 // On a usual day the train runs through, so going on takes no time to change.
-fn end_by_rail(entry: FlowEntry, flow: Flow, sets_out: Int) -> Int {
+fn end_by_rail(clock: DayClock, entry: FlowEntry, flow: Flow, sets_out: Int) -> Int {
   arrives = sets_out + entry.rail_minutes
   onward = flow.onward else return arrives
   train = onward.trains.first_where(each => each.time >= arrives) else {
-    travelers = "travelers who leave {entry.from} at {ClockTime { minute: sets_out }}"
+    travelers = "travelers who leave {entry.from} at {clock.reading(sets_out)}"
     fail bad("{travelers} have no train from {entry.to} to {onward.destination}, even by rail")
   }
 

@@ -1,10 +1,12 @@
 import ./samples { small_day, small_file }
 
-// Why the sample is refused once `before` is replaced in it.
-fn refusal(before: Str, after: Str) -> Text {
-  _ = read_day(small_file.replace(before, after)) catch e { return e.message }
+fn refusal_of(source: Str) -> Text {
+  _ = read_day(source) catch e { return e.message }
   "accepted"
 }
+
+// Why the sample is refused once `before` is replaced in it.
+fn refusal(before: Str, after: Str) -> Text { refusal_of(small_file.replace(before, after)) }
 
 test "trains are put in order, each with the walk from its platform" {
   day = small_day()
@@ -79,4 +81,13 @@ test "a count that's given twice is refused, so that neither is lost" {
     == `"travelers[0].off_trains.*, line 35": appears twice`
   expect refusal(`"09:10": 0`, each(`"08:10": 4`, `"8:10": 4`))
     == `"travelers[2].at_stop.*, line 37": appears twice`
+}
+
+test "a time that the clocks skip or show twice is refused, and so is a needless season" {
+  (date, until, message) = each(
+    ("03-27", "26:00", "there's no 26:00 that night, as the clocks go forward"),
+    ("10-30", "26:59", "the clocks go back that night, so write 26:59 summer or 26:59 winter"),
+    ("10-30", "27:00 winter", "27:00 winter has a season, but that time doesn't come twice"),
+  )
+  expect refusal_of(small_file.replace("03-13", date).replace("12:00", until)) == message
 }

@@ -1,4 +1,5 @@
 // What it means for a day to have its file's numbers. Only the claims in input.stet use these.
+import ./clock { DayClock }
 import ./day { Bus, Group, Train }
 import ./day_file { BusEntry, DayFile, FlowEntry, RoadEntry }
 import ./roads { Place, Road, Roads }
@@ -18,30 +19,30 @@ pub spec fn are_roads_of(file: DayFile, roads: Roads) -> Bool {
     and roads.keep_to(file.roads.flat_map(entry => both_ways(roads.names, entry)))
 }
 
-pub spec fn is_bus_of(entry: BusEntry, roads: Roads, bus: Bus) -> Bool {
+pub spec fn is_bus_of(entry: BusEntry, clock: DayClock, roads: Roads, bus: Bus) -> Bool {
   bus.name == entry.name
     and bus.seats == entry.seats
     and roads.names.get(bus.depot) == entry.depot
-    and bus.from == entry.from.minute
-    and bus.until == entry.until.minute
+    and clock.reading(bus.from) == entry.from
+    and clock.reading(bus.until) == entry.until
 }
 
 // The file lists the train at its station, with this time and platform, and that platform's walk.
-pub spec fn is_arrival_in(file: DayFile, train: Train) -> Bool {
+pub spec fn is_arrival_in(file: DayFile, clock: DayClock, train: Train) -> Bool {
   stop = file.stops.get(train.station) else return false
   stop.walks.get(train.platform) == train.walk and any entry in stop.arrivals {
     entry.train == train.name
-      and entry.time.minute == train.time
+      and entry.time == clock.reading(train.time)
       and entry.platform == train.platform
       and entry.from == train.other_end
   }
 }
 
-pub spec fn is_departure_in(file: DayFile, train: Train) -> Bool {
+pub spec fn is_departure_in(file: DayFile, clock: DayClock, train: Train) -> Bool {
   stop = file.stops.get(train.station) else return false
   stop.walks.get(train.platform) == train.walk and any entry in stop.departures {
     entry.train == train.name
-      and entry.time.minute == train.time
+      and entry.time == clock.reading(train.time)
       and entry.platform == train.platform
       and entry.to == train.other_end
   }

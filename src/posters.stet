@@ -1,5 +1,4 @@
 // Station posters: one for each stop and direction.
-import ./clock { show_time }
 import ./day { Day, Train }
 import ./delays { delay_of, show_extra }
 import ./departures { Departure, departures_from }
@@ -42,13 +41,15 @@ fn rows_for(day: Day, stop: Stop, departure: Departure) -> List<List<Text>> {
   trip = departure.trip
   buses = if departure.buses > 1 { ", {departure.buses} buses" } else { "" }
   var columns: List<List<Text>> = [
-    [show_time(day.line.departure(trip, stop))],
+    [day.clock.show(day.line.departure(trip, stop))],
     ["{trip.service.title}{buses}"],
-    [show_time(day.line.finish(trip))],
-    departure.onward_trains.map(train => show_train(train, "to") + ", platform {train.platform}"),
+    [day.clock.show(day.line.finish(trip))],
+    departure.onward_trains.map(
+      train => show_train(day, train, "to") + ", platform {train.platform}"
+    ),
   ]
   if day.line.is_end(stop) {
-    columns.insert(0, departure.from_trains.map(train => show_train(train, "from")))
+    columns.insert(0, departure.from_trains.map(train => show_train(day, train, "from")))
   }
 
   height = max(1, max(departure.from_trains.size, departure.onward_trains.size))
@@ -59,8 +60,8 @@ fn rows_for(day: Day, stop: Stop, departure: Departure) -> List<List<Text>> {
   }))
 }
 
-fn show_train(train: Train, preposition: Str) -> Text {
-  "{show_time(train.time)} {train.name} {preposition} {train.other_end}"
+fn show_train(day: Day, train: Train, preposition: Str) -> Text {
+  "{day.clock.show(train.time)} {train.name} {preposition} {train.other_end}"
 }
 
 // The stops between this one and the far end, which the table of departures leaves out.

@@ -1,5 +1,4 @@
 // The planner's own page: the totals, whom the plan lets down, and every trip with its bus.
-import ./clock { show_time }
 import ./day { Day }
 import ./journeys { missing_last_train }
 import ./page
@@ -46,8 +45,8 @@ fn group_table(day: Day, title: Str, counts: [Int]) -> Text {
     if count == 0 { continue }
     flow = day.flow_of(at)
     start = match day.groups[at].start {
-      :off_train(train) => "{show_time(train.time)} off {train.name}"
-      :at_stop(time) => "{show_time(time)} at the stop"
+      :off_train(train) => "{day.clock.show(train.time)} off {train.name}"
+      :at_stop(time) => "{day.clock.show(time)} at the stop"
     }
 
     rows.push(["{count}", day.line.stops[flow.from], start, page.destination_name(day, flow)])
@@ -63,9 +62,9 @@ fn trip_table(plan: Plan) -> Text {
   for run in runs {
     bus = day.buses[run.bus]
     rows.push([
-      show_time(run.trip.leaves),
+      day.clock.show(run.trip.leaves),
       page.origin_name(day, run.trip),
-      show_time(day.line.finish(run.trip)),
+      day.clock.show(day.line.finish(run.trip)),
       page.terminus_name(day, run.trip),
       run.trip.service.title,
       bus.name,
