@@ -1,7 +1,7 @@
 import json
 import ./clock { ClockTime }
 import ./connections { ready_time }
-import ./day_file { BusEntry, DayFile }
+import ./day_file { BusEntry, DayFile, FlowEntry }
 import ./input { build_day }
 import ./model
 import ./random_days { random_file }
@@ -63,4 +63,30 @@ test "with buses to spare, everyone whom a bus can reach in time is seated" (see
     // A bus that sets out at midnight can pass any stop, either way, by three o'clock.
     if ready_time(group.start, file.margin) >= 180 { expect plan.seating.left_waiting[at] == 0 }
   }
+}
+
+// Each pair is a minute, and how many turn up at the stop then.
+fn turning_up(from: Str, to: Str, counts: [(Int, Int)]) -> FlowEntry {
+  var flow = FlowEntry { from, to, rail_minutes: 10 }
+  for (minute, count) in counts { flow.at_stop[ClockTime { minute }] = count }
+  flow
+}
+
+// A plan for the sample's line, with both its buses kept at Aal.
+fn plan_for(travelers: List<FlowEntry>, search_tries: u32) -> Plan {
+  var file = DayFile { ..json.decode_strict<DayFile>(small_file), travelers, search_tries }
+  file.buses[0].depot = "Aal"
+  file.roads.retain(road => road.from != "Garage")
+  plan_day(build_day(file))
+}
+
+test "a bus that's freed when a spare trip is dropped fetches those who are left waiting" {
+  plan =
+    plan_for([turning_up("Aal", "Berg", [(535, 45)]), turning_up("Berg", "Cuijk", [(530, 10)])], 0)
+  expect plan.seating.left_waiting == [0, 0]
+}
+
+test "a trip is dropped if it only becomes spare when another is brought forward" {
+  plan = plan_for([turning_up("Cuijk", "Aal", [(560, 45), (545, 5)])], 0)
+  expect plan.seating.runs.size == 1
 }
