@@ -2,10 +2,13 @@ import json
 import ./clock { ClockTime }
 import ./connections { ready_time }
 import ./day_file { BusEntry, DayFile, FlowEntry }
+import ./draft { Duty }
 import ./input { build_day }
+import ./line { Direction, Service }
 import ./model
 import ./random_days { random_file }
-import ./samples { express, plan_with, small_file, stopping }
+import ./samples { draft_with, express, plan_with, small_file, stopping }
+import ./score { Score }
 
 test "by the model's clock, no bus is ever late" (seed: u64) {
   file = random_file(seed)
@@ -89,4 +92,64 @@ test "a bus that's freed when a spare trip is dropped fetches those who are left
 test "a trip is dropped if it only becomes spare when another is brought forward" {
   plan = plan_for([turning_up("Cuijk", "Aal", [(560, 45), (545, 5)])], 0)
   expect plan.seating.runs.size == 1
+}
+
+// Every trip that could be boarded by someone who is left waiting or misses their last train.
+fn trips_still_wanted(file: DayFile, plan: Plan) -> Set<Trip> {
+  var let_down = model.travel(file, plan.duties)
+  let_down.retain(one => {
+    seat = one.seated_on else return true
+    model.extra_minutes(file, one, seat.trip) is none
+  })
+
+  let_down.dedup()
+
+  var trips = Set<Trip>()
+  for one in let_down {
+    flow = file.travelers[one.flow]
+    is_outbound = model.position(file, flow.from) < model.position(file, flow.to)
+    direction = if is_outbound { Direction.outbound } else { Direction.inbound }
+    for service in Service.all {
+      calls = model.calls(file, Trip { direction, service, leaves: 0 })
+      here = calls.first_where(call => call.stop == flow.from) else continue
+      if calls.all(call => call.stop != flow.to) { continue }
+      for wait in 0..=file.max_wait {
+        _ = trips.add(Trip { direction, service, leaves: one.ready + wait - here.leaves })
+      }
+    }
+  }
+
+  trips
+}
+
+// The search hides much of what the passes after it would miss.
+fn with_and_without_search(file: DayFile) -> DayFile {
+  DayFile { ..file, search_tries: each(file.search_tries, 0) }
+}
+
+test "no bus is free for a trip that would let fewer travelers down" (seed: u64) {
+  file = with_and_without_search(random_file(seed))
+  plan = plan_day(build_day(file))
+  var draft = draft_with(plan.day, plan.duties)
+  fewer = Score { ..draft.score, minutes: Int.min_value() }
+  for trip in trips_still_wanted(file, plan) {
+    for bus, trips in plan.duties {
+      longer = (trips + [trip]).sorted_by(one => one.leaves)
+      expect not draft.try_change([Duty { bus, trips: longer }], fewer)
+    }
+  }
+}
+
+test "every trip is worth running, and none would be better a minute earlier" (seed: u64) {
+  plan = plan_day(build_day(with_and_without_search(random_file(seed))))
+  var draft = draft_with(plan.day, plan.duties)
+  for bus, trips in plan.duties {
+    for at in 0..trips.size {
+      var shorter = copy trips, earlier = copy trips
+      _ = shorter.remove(at)
+      earlier[at].leaves -= 1
+      expect not draft.try_change([Duty { bus, trips: shorter }], draft.score.worse_by(1))
+      expect not draft.try_change([Duty { bus, trips: earlier }], draft.score)
+    }
+  }
 }

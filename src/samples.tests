@@ -58,12 +58,14 @@ pub fn stopping(leaves: Int) -> Trip { Trip { ..express(leaves), service: :stopp
 
 pub fn express_back(leaves: Int) -> Trip { Trip { ..express(leaves), direction: :inbound } }
 
-// A plan in which each bus has the given trips.
-pub fn plan_with(day: Day, duties: List<List<Trip>>) -> Plan {
+// A draft in which each bus has the given trips.
+pub fn draft_with(day: Day, duties: List<List<Trip>>) -> Draft {
   var draft = Draft(day)
   for bus, trips in duties {
     expect draft.try_change([Duty { bus, trips }], Score { unserved: Int.max_value() })
   }
 
-  Plan(draft)
+  draft
 }
+
+pub fn plan_with(day: Day, duties: List<List<Trip>>) -> Plan { Plan(draft_with(day, duties)) }
