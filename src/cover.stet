@@ -22,6 +22,10 @@ fn urgency(day: Day, group: Size) -> (Int, Bool) {
   (ready_time(day.groups[group].start, day.margin), trip_to_meet(day, group, :express) is not none)
 }
 
+fn by_urgency(day: Day) -> List<Size> {
+  List.filled_by(day.groups.size, group => Size(group)).sorted_by(group => urgency(day, group))
+}
+
 // What some of a group still lack.
 type Need = nothing | seat | last_train
 
@@ -42,10 +46,8 @@ fn catches_a_train(day: Day, group: Size, trip: Trip) -> Bool {
 
 // Goes through the day, and sends buses for each group until it needs nothing or no bus can help.
 pub fn add_trips(edit draft: Draft) {
-  var groups = List.filled_by(draft.day.groups.size, group => Size(group))
-  groups.sort_by(group => urgency(draft.day, group))
   var needs = needs_of(draft)
-  for group in groups {
+  for group in by_urgency(draft.day) {
     while needs[group] is not :nothing and send_bus(edit draft, group, needs[group]) {
       needs = needs_of(draft)
     }
@@ -68,6 +70,17 @@ fn send_bus(edit draft: Draft, group: Size, need: Need) -> Bool {
 // A duty with one more trip in it. A lower rank is better.
 data Offer { trip: Trip, duty: Duty, rank: (Int, Int, Int) }
 
+// None if the bus isn't free for the trip.
+fn offer_of(draft: Draft, at: Size, trip: Trip) -> Offer? {
+  day = draft.day
+  bus = day.buses[at]
+  var trips = draft.duties[at]
+  trips.insert(trips.partition_point(other => other.leaves < trip.leaves), trip)
+  if not can_drive(day, bus, trips) { return none }
+  cost = duty_cost(day, bus, trips) - duty_cost(day, bus, draft.duties[at])
+  Offer { trip, duty: Duty { bus: at, trips }, rank: (day.line.finish(trip), cost, -bus.seats) }
+}
+
 // Every bus that could fetch the group: the quickest first, then the cheapest, then the largest.
 fn offers_for(draft: Draft, group: Size) -> List<Offer> {
   day = draft.day
@@ -78,18 +91,42 @@ fn offers_for(draft: Draft, group: Size) -> List<Offer> {
       for gap in 0..=trips.size {
         leaves = max(wanted.leaves, earliest_after(day, bus, trips[..gap], wanted))
         if leaves > wanted.leaves + day.max_wait { continue }
-        var longer = copy trips
-        longer.insert(gap, Trip { ..wanted, leaves })
-        if not can_drive(day, bus, longer) { continue }
-        cost = duty_cost(day, bus, longer) - duty_cost(day, bus, trips)
-        rank = (day.line.finish(longer[gap]), cost, -bus.seats)
-        offers.push(Offer { trip: longer[gap], duty: Duty { bus: at, trips: longer }, rank })
+        if offer_of(draft, at, Trip { ..wanted, leaves }) is some(offer) { offers.push(offer) }
       }
     }
   }
 
   offers.sort_by(offer => offer.rank)
   offers
+}
+
+// Tries every trip that anyone could board, in each direction where someone is let down, and keeps
+// those that help. Unlike add_trips, it never makes the plan worse.
+pub fn fetch_the_rest(edit draft: Draft) {
+  // Those who are let down come first, but a bus for the others may free seats for them.
+  needs = needs_of(draft)
+  var tried = Set<Trip>()
+  for group in by_urgency(draft.day).sorted_by(group => needs[group] is :nothing) {
+    for wanted in Service.all.filter_map(service => trip_to_meet(draft.day, group, service)) {
+      for wait in 0..=draft.day.max_wait {
+        trip = Trip { ..wanted, leaves: wanted.leaves + wait }
+        if not tried.add(trip) { continue }
+        while draft.lets_someone_down(trip.direction) and add_if_it_helps(edit draft, trip) {}
+      }
+    }
+  }
+}
+
+// Gives the trip to the largest free bus if fewer travelers are then let down, and says if it did.
+fn add_if_it_helps(edit draft: Draft, trip: Trip) -> Bool {
+  var offers = List<Offer>()
+  for bus in 0..draft.duties.size {
+    if offer_of(draft, bus, trip) is some(offer) { offers.push(offer) }
+  }
+
+  // Trying each of a large fleet's idle buses would take longer than the whole search.
+  offer = offers.min_by(one => (-draft.day.buses[one.duty.bus].seats, one.rank)) else return false
+  draft.try_change([offer.duty], Score { ..draft.score, minutes: Int.min_value() })
 }
 
 // Drops each trip that the plan is at least as good without.

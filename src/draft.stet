@@ -176,6 +176,10 @@ pub fn Draft.try_change(edit self, change: [Duty], limit: Score) -> Bool {
   true
 }
 
+pub fn Draft.lets_someone_down(self, direction: Direction) -> Bool {
+  @ways[Int(direction)].score.unserved > 0
+}
+
 // Who rides on which of the draft's trips.
 pub fn Draft.seating(self) -> Seating {
   seat(@day, @queues, @ways[0].timetable + @ways[1].timetable)

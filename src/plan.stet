@@ -35,10 +35,20 @@ pub fn plan_day(take day: Day) -> Plan uses nothing {
   var draft = Draft(day)
   cover.add_trips(edit draft)
   search.improve(edit draft)
-  cover.add_trips(edit draft)  // The search may have freed a bus.
-  cover.drop_spare_trips(edit draft)
-  search.bring_forward(edit draft)
+  tidy(edit draft)
   Plan(draft)
+}
+
+// Each of these passes can make work for the others. The rounds end because each change lowers the
+// score, or keeps it and removes a trip.
+fn tidy(edit draft: Draft) {
+  loop {
+    before = copy draft.duties
+    cover.drop_spare_trips(edit draft)
+    search.bring_forward(edit draft)
+    cover.fetch_the_rest(edit draft)
+    if draft.duties == before { return }
+  }
 }
 
 pub fn Plan.new(draft: Draft) -> Plan {

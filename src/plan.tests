@@ -75,51 +75,43 @@ fn turning_up(from: Str, to: Str, counts: [(Int, Int)]) -> FlowEntry {
   flow
 }
 
-// A plan for the sample's line, with both its buses kept at Aal.
-fn plan_for(travelers: List<FlowEntry>, search_tries: u32) -> Plan {
+// The sample's line, with both its buses kept at Aal.
+fn day_for(travelers: List<FlowEntry>, search_tries: u32) -> Day {
   var file = DayFile { ..json.decode_strict<DayFile>(small_file), travelers, search_tries }
   file.buses[0].depot = "Aal"
   file.roads.retain(road => road.from != "Garage")
-  plan_day(build_day(file))
+  build_day(file)
 }
 
 test "a bus that's freed when a spare trip is dropped fetches those who are left waiting" {
-  plan =
-    plan_for([turning_up("Aal", "Berg", [(535, 45)]), turning_up("Berg", "Cuijk", [(530, 10)])], 0)
-  expect plan.seating.left_waiting == [0, 0]
+  day = day_for(
+    [turning_up("Aal", "Berg", [(535, 45)]), turning_up("Berg", "Cuijk", [(530, 10)])],
+    0,
+  )
+  expect plan_day(day).seating.left_waiting == [0, 0]
+}
+
+test "a bus that can't wait for those who are let down takes the crowd before them" {
+  var day = day_for([turning_up("Aal", "Cuijk", [(480, 30), (500, 50)])], 0)
+  day.buses[0].until = 540
+  day.buses[1].until = 520
+  var draft = draft_with(day, [[express(500)]])
+  expect draft.seating().left_waiting == [0, 30]
+  tidy(edit draft)
+  expect draft.duties == [[express(500)], [express(480)]]
 }
 
 test "a trip is dropped if it only becomes spare when another is brought forward" {
-  plan = plan_for([turning_up("Cuijk", "Aal", [(560, 45), (545, 5)])], 0)
-  expect plan.seating.runs.size == 1
+  day = day_for([turning_up("Cuijk", "Aal", [(560, 45), (545, 5)])], 0)
+  expect plan_day(day).seating.runs.size == 1
 }
 
-// Every trip that could be boarded by someone who is left waiting or misses their last train.
-fn trips_still_wanted(file: DayFile, plan: Plan) -> Set<Trip> {
-  var let_down = model.travel(file, plan.duties)
-  let_down.retain(one => {
-    seat = one.seated_on else return true
-    model.extra_minutes(file, one, seat.trip) is none
-  })
-
-  let_down.dedup()
-
-  var trips = Set<Trip>()
-  for one in let_down {
-    flow = file.travelers[one.flow]
-    is_outbound = model.position(file, flow.from) < model.position(file, flow.to)
-    direction = if is_outbound { Direction.outbound } else { Direction.inbound }
-    for service in Service.all {
-      calls = model.calls(file, Trip { direction, service, leaves: 0 })
-      here = calls.first_where(call => call.stop == flow.from) else continue
-      if calls.all(call => call.stop != flow.to) { continue }
-      for wait in 0..=file.max_wait {
-        _ = trips.add(Trip { direction, service, leaves: one.ready + wait - here.leaves })
-      }
-    }
-  }
-
-  trips
+fn trips_at(leaves: Int) -> List<Trip> {
+  Direction.all.flat_map(direction => Service.all.map(service => Trip {
+    direction,
+    service,
+    leaves,
+  }))
 }
 
 // The search hides much of what the passes after it would miss.
@@ -132,10 +124,12 @@ test "no bus is free for a trip that would let fewer travelers down" (seed: u64)
   plan = plan_day(build_day(file))
   var draft = draft_with(plan.day, plan.duties)
   fewer = Score { ..draft.score, minutes: Int.min_value() }
-  for trip in trips_still_wanted(file, plan) {
-    for bus, trips in plan.duties {
-      longer = (trips + [trip]).sorted_by(one => one.leaves)
-      expect not draft.try_change([Duty { bus, trips: longer }], fewer)
+  for bus, entry in file.buses {
+    for leaves in entry.from.minute..entry.until.minute {
+      for trip in trips_at(leaves) {
+        trips = (plan.duties[bus] + [trip]).sorted_by(one => one.leaves)
+        expect not draft.try_change([Duty { bus, trips }], fewer)
+      }
     }
   }
 }
