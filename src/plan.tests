@@ -106,6 +106,11 @@ test "a trip is dropped if it only becomes spare when another is brought forward
   expect plan_day(day).seating.runs.size == 1
 }
 
+test "the search doesn't trade one good trip for two that cost more" {
+  day = day_for([turning_up("Aal", "Cuijk", [(515, 5), (485, 15)])], 200_000)
+  expect plan_day(day).duties.flat_map(trips => trips) == [express(515)]
+}
+
 fn trips_at(leaves: Int) -> List<Trip> {
   Direction.all.flat_map(direction => Service.all.map(service => Trip {
     direction,
