@@ -13,6 +13,8 @@ const max_allowance = 2000
 const tries_per_minute_allowed = 8
 
 pub fn improve(edit draft: Draft) {
+  claim draft.score <= old draft.score
+
   if draft.duties.is_empty() or draft.day.groups.is_empty() { return }
 
   tries = draft.day.search_tries
