@@ -155,6 +155,7 @@ fn is_same_for_travelers(day: Day, a: [Run], b: [Run]) -> Bool {
 // whether it did.
 pub fn Draft.try_change(edit self, change: [Duty], limit: Score) -> Bool {
   proved require names_each_bus_once(change)
+  claim if result { @score < limit } else { @score == old @score }
 
   if not change.all(duty => can_drive(@day, @day.buses[duty.bus], duty.trips)) { return false }
 

@@ -20,12 +20,23 @@ pub fn improve(edit draft: Draft) {
   tries = draft.day.search_tries
   tries_per_trip = tries / (draft.duties.sum(trips => trips.size) + 1)
   first_allowance = min(tries_per_trip / tries_per_minute_allowed, max_allowance)
-  var rng = random.new(seed)
+  var rng = random.new(seed), trial = copy draft
+  var best = draft.duties, best_score = draft.score
   for tries_left in reverse 0..tries {
-    change = moves.propose(draft, edit rng) else continue
+    change = moves.propose(trial, edit rng) else continue
     allowance = first_allowance * tries_left / tries * tries_left / tries
-    _ = draft.try_change(change, draft.score.worse_by(allowance + 1))
+    _ = trial.try_change(change, trial.score.worse_by(allowance + 1))
+    if trial.score < best_score {
+      best = copy trial.duties
+      best_score = trial.score
+    }
   }
+
+  // The last step isn't always the best, nor even as good as the start.
+  _ = draft.try_change(
+    List.filled_by(best.size, bus => Duty { bus, trips: best[bus] }),
+    draft.score,
+  )
 }
 
 // Moves each trip earlier for as long as that helps, since random changes leave some a little late.
