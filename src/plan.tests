@@ -111,6 +111,17 @@ test "the search doesn't trade one good trip for two that cost more" {
   expect plan_day(day).duties.flat_map(trips => trips) == [express(515)]
 }
 
+test "with no stops between the ends, every bus is an express" {
+  var file = json.decode_strict<DayFile>(small_file)
+  _ = file.stops.remove(1)
+  file.roads.remove_range(0, 2)
+  file.travelers = [
+    turning_up("Aal", "Cuijk", [(480, 20), (495, 20), (540, 60), (600, 10), (610, 10)]),
+  ]
+  runs = plan_day(build_day(file)).seating.runs
+  expect Set.of(runs.map(run => run.trip.service)).keys() == [Service.express]
+}
+
 fn trips_at(leaves: Int) -> List<Trip> {
   Direction.all.flat_map(direction => Service.all.map(service => Trip {
     direction,
