@@ -89,6 +89,12 @@ test "a driver who follows a sheet keeps to the file's roads, turnaround and hou
   }
 }
 
+test "a bus is called a stopping bus just when it stops on the way" (seed: u64) {
+  for drive in booklet_for(random_file(seed)).sheets.flat_map(sheet => printed.drives(sheet)) {
+    expect (drive.kind == "Stopping") == (drive.rows.size > 2)
+  }
+}
+
 test "a sheet has the model's travelers getting on and off at each stop" (seed: u64) {
   file = random_file(seed)
   booklet = booklet_for(file)
