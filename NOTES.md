@@ -21,7 +21,7 @@
 
 ## Other rules
 - Every trip runs from one end to the other. An express calls nowhere between, and a stopping bus
-  calls everywhere.
+  calls everywhere. If there are no stops between the ends, every bus is an express.
 - Buses are planned only for expected travelers, so a train that brings none gets no bus of its own.
 - Travelers board in the order in which they're ready, and among equals the shorter journey first.
   Any tie that's left goes by their order in the file's `travelers`, with `off_trains` before

@@ -16,6 +16,10 @@ pub fn trip_to_meet(day: Day, group: Size, service: Service) -> Trip? {
   Trip { ..trip, leaves: ready - day.line.departure(trip, flow.from) }
 }
 
+fn trips_to_meet(day: Day, group: Size) -> List<Trip> {
+  day.line.services().filter_map(service => trip_to_meet(day, group, service))
+}
+
 // Among groups that are ready at once, those who need a stopping bus come first. It can carry the
 // others too, while expresses could use up the last buses.
 fn urgency(day: Day, group: Size) -> (Int, Bool) {
@@ -85,7 +89,7 @@ fn offer_of(draft: Draft, at: Size, trip: Trip) -> Offer? {
 fn offers_for(draft: Draft, group: Size) -> List<Offer> {
   day = draft.day
   var offers = List<Offer>()
-  for wanted in Service.all.filter_map(service => trip_to_meet(day, group, service)) {
+  for wanted in trips_to_meet(day, group) {
     for at, bus in day.buses {
       trips = draft.duties[at]
       for gap in 0..=trips.size {
@@ -107,7 +111,7 @@ pub fn fetch_the_rest(edit draft: Draft) {
   needs = needs_of(draft)
   var tried = Set<Trip>()
   for group in by_urgency(draft.day).sorted_by(group => needs[group] is :nothing) {
-    for wanted in Service.all.filter_map(service => trip_to_meet(draft.day, group, service)) {
+    for wanted in trips_to_meet(draft.day, group) {
       for wait in 0..=draft.day.max_wait {
         trip = Trip { ..wanted, leaves: wanted.leaves + wait }
         if not tried.add(trip) { continue }

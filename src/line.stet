@@ -128,6 +128,11 @@ pub fn Line.origin(self, direction: Direction) -> Stop { @stop_at(direction, 0) 
 
 pub fn Line.terminus(self, direction: Direction) -> Stop { @stop_at(direction, @stops.size - 1) }
 
+// With no stops between the ends, a stopping bus would be an express by another name.
+pub fn Line.services(self) -> List<Service> {
+  if @stops.size == 2 { [:express] } else { [:express, :stopping] }
+}
+
 pub fn Line.is_end(self, stop: Stop) -> Bool { stop == 0 or stop == @stops.size - 1 }
 
 pub fn Line.calls_at(self, trip: Trip, stop: Stop) -> Bool {

@@ -22,14 +22,18 @@ pub fn propose(draft: Draft, edit rng: Rng) -> List<Duty>? {
   is_for_two = move is :hand_over | :swap_trips | :swap_tails
   if is_for_two and other.bus == duty.bus { return none }
 
+  services = day.line.services()
   match move {
     :add => {
-      service = Service.all[rng.below(Service.all.size)]
+      service = services[rng.below(services.size)]
       _ = make_room_for(day, edit duty, try trip_to_meet(day, rng.below(day.groups.size), service))
     }
     :drop => { _ = duty.trips.remove(at) }
     :retime => duty.trips[at].leaves += rng.between(-max_shift, max_shift)
-    :switch_service => duty.trips[at].service = other_service(duty.trips[at].service)
+    :switch_service => {
+      current = duty.trips[at].service
+      duty.trips[at].service = try services.first_where(service => service != current)
+    }
     :hand_over => insert_in_order(edit other, duty.trips.remove(at))
     :swap_trips => for trip in make_room_for(day, edit other, duty.trips.remove(at)) {
       insert_in_order(edit duty, trip)
@@ -46,11 +50,6 @@ pub fn propose(draft: Draft, edit rng: Rng) -> List<Duty>? {
 fn random_duty(draft: Draft, edit rng: Rng) -> Duty {
   bus = rng.below(draft.duties.size)
   Duty { bus, trips: draft.duties[bus] }
-}
-
-table other_service(service: Service) -> Service {
-  :express  => :stopping
-  :stopping => :express
 }
 
 fn first_from(duty: Duty, time: Int) -> Size {
