@@ -4,7 +4,7 @@ import ./plan { plan_day }
 import ./poster_model { expected_posters }
 import ./printed
 import ./random_days { random_file }
-import ./samples { express, express_back, plan_with, small_day, stopping }
+import ./samples { express, express_back, plan_with, small_day, small_file, stopping }
 
 fn sample_posters() -> List<Text> {
   poster_pages(plan_with(small_day(), [[express(485)], [stopping(485)]]))
@@ -56,6 +56,14 @@ test "a poster says so if there are no buses, or several at once" {
   expect sample_posters()[3].ends_with("\nNo buses are planned.\n")
   doubled = poster_pages(plan_with(small_day(), [[express(485)], [express(485)]]))
   expect doubled[0].contains("08:05   Express, 2 buses  08:25")
+}
+
+test "a journey that the file lists for a fast and a slow train has one extra time" {
+  slow = `{"from": "Aal", "to": "Berg", "rail_minutes": 9, "off_trains": {"IC 3": 5}}`
+  day = read_day(small_file.replace(`"travelers": [`, `"travelers": [` + slow + ","))
+  poster = poster_pages(plan_with(day, [[stopping(485)], [stopping(518)]]))[0]
+  rows = printed.rows(poster, "Extra journey time to").map(row => row.values().join(", "))
+  expect rows.filter(row => row.starts_with("Berg")) == ["Berg, +10 min, +10 min"]
 }
 
 // N 5 is a minute too late for a bus at 00:02, and N 2 a minute too early for one that's in at
