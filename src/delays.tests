@@ -1,6 +1,7 @@
 import ./input { build_day }
 import ./model
 import ./plan { plan_day }
+import ./printed
 import ./random_days { random_file }
 import ./samples { express, plan_with, small_day, stopping }
 
@@ -49,4 +50,27 @@ test "each flow's extra time is that of the model's travelers" (seed: u64) {
         .map(most => Extra { least: extras[0], average: extras.sum().ceil_div(extras.size), most }),
     }
   }
+}
+
+test "the page has one row for each journey, with the times of all who make it" (seed: u64) {
+  file = random_file(seed)
+  plan = plan_day(build_day(file))
+  travelers = model.travel(file, plan.duties)
+  var expected = List<List<Text>>()
+  for journey in model.journeys(file) {
+    own = travelers.filter(one => model.journey_of(file.travelers[one.flow]) == journey)
+    extras = own.filter_map(one => model.extra_minutes(file, one, try one.seated_on?.trip)).sorted()
+    left_waiting = own.count(one => one.seated_on is none)
+    var row: List<Text> = [journey.from, journey.destination, "{own.size}"]
+    match extras.last() {
+      some(most) =>
+        row.append([extras[0], extras.sum().ceil_div(extras.size), most].map(show_extra))
+      none => row.grow_by(3, "-")
+    }
+
+    expected.push(row + ["{left_waiting}", "{own.size - left_waiting - extras.size}"])
+  }
+
+  above_footnote = printed.between(delays_page(plan), "=\n", "Minutes more")
+  expect printed.rows(above_footnote, "From").map(row => row.values()) == expected
 }

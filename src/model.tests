@@ -1,6 +1,6 @@
 // A slow, plain reading of the rules in README.md. It works from the file's own names and numbers,
 // one traveler at a time, and calls none of the planner's code.
-import ./day_file { BusEntry, DayFile }
+import ./day_file { BusEntry, DayFile, FlowEntry }
 import ./line { Trip }
 
 pub fn road_minutes(file: DayFile, from: Str, to: Str) -> Int {
@@ -137,3 +137,13 @@ pub fn extra_minutes(file: DayFile, traveler: Traveler, trip: Trip) -> Int? {
   (try caught.map(train => train.time.minute).min())
     - (try usual.map(train => train.time.minute).min())
 }
+
+// What a traveler looks up on a page. Several of the file's flows may be the same journey.
+pub data Journey { from: Text, to: Text, destination: Text }
+
+pub fn journey_of(flow: FlowEntry) -> Journey {
+  via = flow.onward_to.map(onward => "{onward} via ") else ""
+  Journey { from: flow.from, to: flow.to, destination: via + flow.to }
+}
+
+pub fn journeys(file: DayFile) -> List<Journey> { Set.of(file.travelers.map(journey_of)).keys() }
