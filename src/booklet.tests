@@ -169,9 +169,8 @@ test "the summary has the sheets' trips, each with the most seats that are taken
 fn journeys_of(file: DayFile, travelers: [Traveler]) -> List<(Text, Int, Text)> {
   travelers
     .map(one => {
-      flow = file.travelers[one.flow]
-      to = if flow.onward_to is some(onward) { "{onward} via {flow.to}" } else { "{flow.to}" }
-      (Text(flow.from), one.sets_out, to)
+      journey = model.journey_of(file.travelers[one.flow])
+      (journey.from, one.sets_out, journey.destination)
     })
     .sorted()
 }

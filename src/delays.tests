@@ -38,8 +38,8 @@ test "each flow's extra time is that of the model's travelers" (seed: u64) {
   file = random_file(seed)
   plan = plan_day(build_day(file))
   travelers = model.travel(file, plan.duties)
-  for flow in 0..file.travelers.size {
-    own = travelers.filter(one => one.flow == flow)
+  for flow, journey in model.journeys(file) {
+    own = travelers.filter(one => model.journey_of(file.travelers[one.flow]) == journey)
     extras = own.filter_map(one => model.extra_minutes(file, one, try one.seated_on?.trip)).sorted()
     left_waiting = own.count(one => one.seated_on is none)
     expect delay_of(plan, flow) == FlowDelay {

@@ -222,23 +222,25 @@ fn add_travelers(edit day: Day, entry: FlowEntry) {
     headcount(day.groups) == headcount(old day.groups) + expected_in(entry)
   }
 
+  // Entries for the same journey, such as for its fast and its slow trains, share a flow.
   flow = build_flow(day, entry)
+  at = day.flows.find(flow) else day.flows.size
+  if at == day.flows.size { day.flows.push(flow) }
+
   for name, count in entry.off_trains {
     train = day.arrivals.first_where(each => each.station == flow.from and each.name == name)
       else fail bad("travelers come off {name}, which isn't an arrival at {entry.from}")
     if count == 0 { continue }
     usual_end = end_by_rail(day.clock, entry, flow, train.time)
-    day.groups.push(Group { flow: day.flows.size, count, start: :off_train(train), usual_end })
+    day.groups.push(Group { flow: at, count, start: :off_train(train), usual_end })
   }
 
   for time, count in entry.at_stop {
     if count == 0 { continue }
     minute = find_minute(day.clock, time)
     usual_end = end_by_rail(day.clock, entry, flow, minute)
-    day.groups.push(Group { flow: day.flows.size, count, start: :at_stop(minute), usual_end })
+    day.groups.push(Group { flow: at, count, start: :at_stop(minute), usual_end })
   }
-
-  day.flows.push(flow)
 }
 
 // On a usual day the train runs through, so going on takes no time to change.

@@ -18,12 +18,15 @@ test "by the model's clock, no bus is ever late" (seed: u64) {
 
 fn expect_seated_as_in_model(file: DayFile, plan: Plan) {
   travelers = model.travel(file, plan.duties)
+  journey_numbers = file.travelers.map(
+    flow => Int(model.journeys(file).find(model.journey_of(flow)) else panic("it's listed"))
+  )
   for run in plan.seating.runs {
     flows =
       run.rides.flat_map(ride => List.filled(ride.count, Int(plan.day.groups[ride.group].flow)))
     bus_trip = model.BusTrip { bus: run.bus, trip: run.trip }
     seated = travelers.filter(one => one.seated_on == bus_trip)
-    expect flows.sorted() == seated.map(one => one.flow).sorted()
+    expect flows.sorted() == seated.map(one => journey_numbers[one.flow]).sorted()
   }
 
   expect plan.seating.left_waiting.sum() == travelers.count(one => one.seated_on is none)

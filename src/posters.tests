@@ -182,13 +182,16 @@ test "a poster gives the extra times of just the journeys that start on its buse
     posted = printed.poster(text)
     here = model.position(file, posted.from)
     var expected = List<List<Text>>()
-    for at, flow in file.travelers {
+    for at, journey in model.journeys(file) {
       is_this_way =
-        (model.position(file, flow.to) > here) == (model.position(file, posted.to) > here)
-      if flow.from != posted.from or not is_this_way { continue }
+        (model.position(file, journey.to) > here) == (model.position(file, posted.to) > here)
+      if journey.from != posted.from or not is_this_way { continue }
       extra = delay_of(plan, at).extra else continue
-      to = if flow.onward_to is some(onward) { "{onward} via {flow.to}" } else { "{flow.to}" }
-      expected.push([to, "{show_extra(extra.average)} min", "{show_extra(extra.most)} min"])
+      expected.push([
+        journey.destination,
+        "{show_extra(extra.average)} min",
+        "{show_extra(extra.most)} min",
+      ])
     }
 
     expect printed.rows(text, "Extra journey time to").map(row => row.values()) == expected
