@@ -66,6 +66,20 @@ test "a journey that the file lists for a fast and a slow train has one extra ti
   expect rows.filter(row => row.starts_with("Berg")) == ["Berg, +10 min, +10 min"]
 }
 
+test "a poster doesn't promise a time to those who get no seat or miss their last train" {
+  poster = poster_pages(plan_with(small_day(), [[express(485)], [express(518)]]))[0]
+  expect poster.ends_with("""
+    Extra journey time to  Average  Up to
+    Zuid via Cuijk           0 min  0 min
+
+    Warning: no journey time can be given for some travelers.
+    Some going to Zuid via Cuijk won't get a seat.
+    Some going to Zuid via Cuijk will miss their last train.
+    Some going to Berg won't get a seat.
+
+    """)
+}
+
 // N 5 is a minute too late for a bus at 00:02, and N 2 a minute too early for one that's in at
 // 00:24.
 const night_file = `
