@@ -1,3 +1,4 @@
+import ./day_file { DayFile }
 import ./input { build_day, read_day }
 import ./model
 import ./plan { plan_day }
@@ -189,17 +190,20 @@ test "a poster gives the model's minutes to each later stop on the way" (seed: u
   }
 }
 
+fn is_poster_for(file: DayFile, posted: printed.Poster, journey: model.Journey) -> Bool {
+  here = model.position(file, posted.from)
+  journey.from == posted.from
+    and (model.position(file, journey.to) > here) == (model.position(file, posted.to) > here)
+}
+
 test "a poster gives the extra times of just the journeys that start on its buses" (seed: u64) {
   file = random_file(seed)
   plan = plan_day(build_day(file))
   for text in poster_pages(plan) {
     posted = printed.poster(text)
-    here = model.position(file, posted.from)
     var expected = List<List<Text>>()
     for at, journey in model.journeys(file) {
-      is_this_way =
-        (model.position(file, journey.to) > here) == (model.position(file, posted.to) > here)
-      if journey.from != posted.from or not is_this_way { continue }
+      if not is_poster_for(file, posted, journey) { continue }
       extra = delay_of(plan, at).extra else continue
       expected.push([
         journey.destination,
@@ -209,5 +213,35 @@ test "a poster gives the extra times of just the journeys that start on its buse
     }
 
     expect printed.rows(text, "Extra journey time to").map(row => row.values()) == expected
+  }
+}
+
+test "every traveler gets there within their poster's longest time, or is warned" (seed: u64) {
+  file = random_file(seed)
+  plan = plan_day(build_day(file))
+  travelers = model.travel(file, plan.duties)
+  for text in poster_pages(plan) {
+    posted = printed.poster(text)
+    title = "Extra journey time to"
+    promised = Map.of(printed.rows(text, title), row => (row[title], row["Up to"]))
+    var warnings = Set<Text>()
+    for one in travelers {
+      journey = model.journey_of(file.travelers[one.flow])
+      if not is_poster_for(file, posted, journey) { continue }
+      seat = one.seated_on else {
+        _ = warnings.add("Some going to {journey.destination} won't get a seat.")
+        continue
+      }
+
+      extra = model.extra_minutes(file, one, seat.trip) else {
+        _ = warnings.add("Some going to {journey.destination} will miss their last train.")
+        continue
+      }
+
+      expect extra <= printed.number(promised[journey.destination].trim_suffix(" min"))
+    }
+
+    shown = text.lines().filter(line => line.starts_with("Some ")).map(line => Text(line))
+    expect shown.sorted() == warnings.keys().sorted()
   }
 }

@@ -3,12 +3,13 @@
 // A row's cells, by their columns' titles.
 pub type Row = Map<Text, Text>
 
-// The first title of each table that can follow another on a page.
+// The first words of each table or warning that can follow a table on a page.
 const later_tables: List<Text> = [
   "Stopping buses also call at",
   "Extra journey time to",
   "Too late for the last train",
   "Leaves",
+  "Warning:",
 ]
 
 // Reads 00:15+1 as 1455.

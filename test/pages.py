@@ -4,7 +4,7 @@ from collections import Counter, namedtuple
 from itertools import dropwhile, takewhile, zip_longest
 
 DEFAULTS = {"margin": 2, "turnaround": 5, "dwell": 1}
-LATER_TABLES = ("Stopping buses also call at", "Extra journey time to", "Minutes more")
+LATER_TABLES = ("Stopping buses also call at", "Extra journey time to", "Minutes more", "Warning:")
 
 # `calls` has the driver sheet's row for each stop.
 Trip = namedtuple("Trip", "bus service calls seats_taken")
