@@ -37,4 +37,6 @@
 - For travelers who go on by train, the extra time is from their usual onward train to the one that
   they catch. The usual one is the first to leave once they'd have arrived by rail, and a file is
   refused if there's none.
+- Extra times leave out travelers who get no seat or miss their last train, and a poster warns of
+  each journey on which that's expected.
 - Average extra times are rounded up to a whole minute.

@@ -22,7 +22,9 @@ fn poster(plan: Plan, stop: Stop, direction: Direction) -> Text {
   terminus = day.line.stops[day.line.terminus(direction)]
   heading = page.heading(day, "REPLACEMENT BUSES from {day.line.stops[stop]} to {terminus}")
   departures = departures_from(plan, stop, direction)
-  if departures.is_empty() { return heading + "\nNo buses are planned.\n" }
+  if departures.is_empty() {
+    return heading + "\nNo buses are planned.\n" + extra_times(plan, stop, direction)
+  }
 
   var titles: List<Text> = ["Leaves", "Bus", "Arrives", "Onward from {terminus}"]
   if day.line.is_end(stop) { titles.insert(0, "Train arriving") }
@@ -81,14 +83,27 @@ fn calling_points(day: Day, stop: Stop, departures: [Departure]) -> Text {
 }
 
 fn extra_times(plan: Plan, stop: Stop, direction: Direction) -> Text {
-  var rows = List<List<Text>>()
+  var rows = List<List<Text>>(), warnings = ""
   for at, flow in plan.day.flows {
     if flow.from != stop or direction_between(flow.from, flow.to) != direction { continue }
-    extra = delay_of(plan, at).extra else continue
     destination = page.destination_name(plan.day, flow)
+    delay = delay_of(plan, at)
+    some_of_them = "Some going to {destination}"
+    if delay.left_waiting > 0 { warnings.add("{some_of_them} won't get a seat.\n") }
+    if delay.too_late > 0 { warnings.add("{some_of_them} will miss their last train.\n") }
+    extra = delay.extra else continue
     rows.push([destination, "{show_extra(extra.average)} min", "{show_extra(extra.most)} min"])
   }
 
-  if rows.is_empty() { return "" }
-  page.columns(["Extra journey time to", "Average", "Up to"], rows, [:left, :right, :right])
+  var text = ""
+  if not rows.is_empty() {
+    titles: List<Text> = ["Extra journey time to", "Average", "Up to"]
+    text.add(page.columns(titles, rows, [:left, :right, :right]))
+  }
+
+  if not warnings.is_empty() {
+    text.add("\nWarning: no journey time can be given for some travelers.\n{warnings}")
+  }
+
+  text
 }

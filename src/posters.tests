@@ -36,6 +36,9 @@ test "an end's poster shows the trains on both sides of each bus" {
     Zuid via Cuijk          +6 min  +36 min
     Berg                   +10 min  +10 min
 
+    Warning: no journey time can be given for some travelers.
+    Some going to Zuid via Cuijk won't get a seat.
+
     """
 }
 
