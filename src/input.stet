@@ -5,6 +5,7 @@ import ./day { Bus, Day, Flow, Group, Onward, Train }
 import ./day_file { BusEntry, DayFile, FlowEntry, StopEntry }
 import ./input_rules {
   are_roads_of, both_ways, expected_in, headcount, is_arrival_in, is_bus_of, is_departure_in,
+  is_group_of,
 }
 import ./line { Line, Stop, Stops }
 import ./roads { Place, Road, Roads, has_no_repeats }
@@ -45,6 +46,13 @@ pub fn build_day(file: DayFile) -> Day {
     every train in result.departures { is_departure_in(file, result.clock, train) }
   }
 
+  // Nobody is planned from the wrong stop, to the wrong one, or off the wrong train.
+  claim if succeeds {
+    every group in result.groups {
+      any entry in file.travelers { is_group_of(entry, result, group) }
+    }
+  }
+
   // Nobody is lost or counted twice.
   claim if succeeds {
     headcount(result.groups) == file.travelers.sum(entry => expected_in(entry))
@@ -75,7 +83,14 @@ pub fn build_day(file: DayFile) -> Day {
   for station in 0..file.stops.size { add_trains(edit day, file, station) }
   day.arrivals.sort_by(train => train.time)
   day.departures.sort_by(train => train.time)
-  for entry in file.travelers { add_travelers(edit day, entry) }
+  for entry in file.travelers {
+    invariant every group in day.groups {
+      any source in file.travelers { is_group_of(source, day, group) }
+    }
+
+    add_travelers(edit day, entry)
+  }
+
   day
 }
 
@@ -220,6 +235,13 @@ fn build_flow(day: Day, entry: FlowEntry) -> Flow {
 fn add_travelers(edit day: Day, entry: FlowEntry) {
   claim if succeeds {
     headcount(day.groups) == headcount(old day.groups) + expected_in(entry)
+  }
+
+  claim if succeeds { (old day.flows).is_prefix_of(day.flows) }
+  claim if succeeds {
+    every group in day.groups {
+      (old day.groups).has(group) or is_group_of(entry, day, group)
+    }
   }
 
   // Entries for the same journey, such as for its fast and its slow trains, share a flow.

@@ -1,6 +1,6 @@
 // What it means for a day to have its file's numbers. Only the claims in input.stet use these.
 import ./clock { DayClock }
-import ./day { Bus, Group, Train }
+import ./day { Bus, Day, Group, Train }
 import ./day_file { BusEntry, DayFile, FlowEntry, RoadEntry }
 import ./roads { Place, Road, Roads }
 
@@ -46,6 +46,21 @@ pub spec fn is_departure_in(file: DayFile, clock: DayClock, train: Train) -> Boo
       and entry.platform == train.platform
       and entry.to == train.other_end
   }
+}
+
+// The entry has this many travelers on this journey, who come off this train or turn up then.
+pub spec fn is_group_of(entry: FlowEntry, day: Day, group: Group) -> Bool {
+  flow = day.flows.get(group.flow) else return false
+  is_counted = match group.start {
+    :off_train(train) => day.arrivals.has(train)
+      and train.station == flow.from
+      and entry.off_trains.get(train.name) == group.count
+    :at_stop(minute) => entry.at_stop.get(day.clock.reading(minute)) == group.count
+  }
+
+  is_counted
+    and day.line.stops.get(flow.from) == entry.from
+    and day.line.stops.get(flow.to) == entry.to
 }
 
 pub spec fn headcount(groups: [Group]) -> Int { groups.sum(group => group.count) }
