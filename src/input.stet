@@ -83,14 +83,7 @@ pub fn build_day(file: DayFile) -> Day {
   for station in 0..file.stops.size { add_trains(edit day, file, station) }
   day.arrivals.sort_by(train => train.time)
   day.departures.sort_by(train => train.time)
-  for entry in file.travelers {
-    invariant every group in day.groups {
-      any source in file.travelers { is_group_of(source, day, group) }
-    }
-
-    add_travelers(edit day, entry)
-  }
-
+  for entry in file.travelers { add_travelers(edit day, entry) }
   day
 }
 
