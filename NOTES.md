@@ -4,10 +4,20 @@
 - **What is the extra journey time measured against?** SPEC.md's inputs don't include the usual
   journey by rail, so the file has to give `rail_minutes` for each flow of travelers.
 - **When is a traveler "left waiting"?** Here, when no bus has a seat for them within `max_wait`
-  minutes (30 unless the file says otherwise). They aren't put on a later bus.
+  minutes (30 unless the file says otherwise). They aren't put on a later bus, even if one could
+  come back for them. The alternative is to fetch them however late, and report the delay.
 - **Do drivers' breaks and legal hours have to be planned?** SPEC.md speaks of vehicle duties, so
-  they aren't. A bus's only limit is the hours for which it's available.
-- **Is a weekend one plan?** Here each day has its own file and its own plan.
+  they aren't. A bus's only limit is the hours for which it's available. On a full day one sheet
+  can span 20 hours, with 13 on the road and 5 without a quarter of an hour's break. Until this is
+  settled, list each shift as a bus with its own hours.
+- **Is a weekend one plan?** Here each day has its own file and its own plan. If a bus's hours in
+  Saturday's file run into its hours in Sunday's, the two plans can use it at the same time.
+- **Should a poster advertise a connection to a bus that's expected to be full?** Here it does, with
+  a warning for the journey as a whole. It could instead mark the train, or leave it off.
+- **Is the first onward train always the one to take?** The file has no arrival times beyond the
+  closure, so a slow train is advertised even if a later one overtakes it.
+- **Should a departure that's listed twice be refused?** An arrival is. Departures may share a name,
+  so if one train is listed at two platforms by mistake, the shorter walk is used.
 
 ## Rules that must always hold
 1. A connection is advertised only if it allows the full walking time and margin.
