@@ -1,23 +1,11 @@
 # Notes
 
 ## Open questions
-- **What is the extra journey time measured against?** SPEC.md's inputs don't include the usual
-  journey by rail, so the file has to give `rail_minutes` for each flow of travelers.
-- **When is a traveler "left waiting"?** Here, when no bus has a seat for them within `max_wait`
-  minutes (30 unless the file says otherwise). They aren't put on a later bus, even if one could
-  come back for them. The alternative is to fetch them however late, and report the delay.
-- **Do drivers' breaks and legal hours have to be planned?** SPEC.md speaks of vehicle duties, so
-  they aren't. A bus's only limit is the hours for which it's available. On a full day one sheet
-  can span 20 hours, with 13 on the road and 5 without a quarter of an hour's break. Until this is
-  settled, list each shift as a bus with its own hours.
-- **Is a weekend one plan?** Here each day has its own file and its own plan. If a bus's hours in
-  Saturday's file run into its hours in Sunday's, the two plans can use it at the same time.
-- **Should a poster advertise a connection to a bus that's expected to be full?** Here it does, with
-  a warning for the journey as a whole. It could instead mark the train, or leave it off.
-- **Is the first onward train always the one to take?** The file has no arrival times beyond the
-  closure, so a slow train is advertised even if a later one overtakes it.
-- **Should a departure that's listed twice be refused?** An arrival is. Departures may share a name,
-  so if one train is listed at two platforms by mistake, the shorter walk is used.
+- **May a bus leave its depot early, for a break before its first trip?** Here it may not: "as late
+  as possible" means just in time for the turnaround. So a bus can't begin with a trip that, with
+  the drive from its depot, is longer than `max_spell`.
+- **May drivers change before an empty drive?** Here they may not, even at a `relief_at` stop, since
+  a change is made in the pause before a trip. So the last trip's driver takes the bus home.
 
 ## Rules that must always hold
 1. A connection is advertised only if it allows the full walking time and margin.
@@ -28,6 +16,10 @@
    where they're going.
 6. The same file always gives the same plan, so posters and driver sheets agree even if they're
    printed separately.
+7. With `shifts`, no driver drives longer than `max_spell` without a break or works longer than
+   `max_shift`, and no bus needs more drivers than it has. These limits outrank travelers.
+8. Every trip and empty drive is on exactly one sheet.
+9. Breaks and handovers never make a bus late for its next trip or its depot.
 
 ## Other rules
 - Every trip runs from one end to the other. An express calls nowhere between, and a stopping bus
@@ -50,3 +42,28 @@
 - Extra times leave out travelers who get no seat or miss their last train, and a poster warns of
   each journey on which that's expected.
 - Average extra times are rounded up to a whole minute.
+- A traveler who's left waiting isn't put on a later bus, even if one could come back for them.
+- Each day's file is planned alone. If a bus's hours in Saturday's file run into its hours in
+  Sunday's, the two plans can use it at the same time.
+- A poster advertises a connection even to a bus that's expected to be full.
+- A departure may be listed twice. If it's at two platforms, the shorter walk is used.
+
+With `shifts`:
+- Driving is a sheet's minutes on the road, so it includes dwells and empty drives. A spell is the
+  driving since the shift began or a break was completed.
+- A pause runs from when the bus reaches a trip's first stop until the turnaround must begin. One of
+  at least `break_minutes` completes a break. So does one of at least `first_part`, followed in the
+  same spell by one of at least `break_minutes` less `first_part`. A spell has only one first part,
+  the earliest. If `first_part` isn't below `break_minutes`, no break is split.
+- A bus leaves its depot as late as possible. It makes each later empty drive at once, unless that
+  would take the spell past `max_spell`. Then the driver first pauses just long enough to complete a
+  break.
+- Drivers change only between trips, at a `relief_at` stop, in a pause of at least `handover` before
+  a trip. The old shift ends as that pause begins, and the new one starts `handover` minutes before
+  it ends. That pause is nobody's break. With an empty `relief_at`, drivers never change.
+- A duty is cut into the fewest shifts. Among those cuts, the longest shift is shortest, then the
+  first change is earliest, then the second, and so on.
+- The planner holds a trip, changes driver or sends another bus before it leaves anyone waiting.
+  Each change of driver costs as much as 60 minutes of driving.
+- A sheet lists each pause that completes a break or counts as a first part, at its full length. It
+  says `Part break` for one that's shorter than `break_minutes`.
