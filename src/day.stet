@@ -21,8 +21,21 @@ pub data Train {
   other_end: Text,  // where an arrival comes from, or where a departure goes
 }
 
-// A bus may leave its depot at `from`, and has to be back there by `until`.
-pub data Bus { name: Text, seats: Seats, depot: Place, from: Int, until: Int }
+pub type Drivers = Int where it >= 1
+
+// A bus may leave its depot at `from`, and has to be back there by `until`. `drivers` is the most
+// shifts that it can have.
+pub data Bus { name: Text, seats: Seats, depot: Place, from: Int, until: Int, drivers: Drivers }
+
+// The limits on drivers' work, in minutes.
+pub data ShiftRules {
+  max_spell: Int,  // the most driving between breaks
+  break_minutes: Int,
+  first_part: Int,  // the shortest pause that can begin a break in two parts
+  max_shift: Int,
+  handover: Int,          // how long a new driver is at work before the first turnaround
+  relief_at: List<Stop>,  // where drivers may change
+}
 
 // The trains that travelers can go on by after the bus, in order of time.
 pub data Onward { destination: Text, trains: List<Train> }
@@ -50,7 +63,8 @@ pub data Day {
   max_wait: Minutes,    // a traveler with no seat after this long is left waiting
   // A minute of driving has to save travelers this many minutes in all.
   bus_minute_cost: Minutes,
-  search_tries: Int,  // how many changes the planner tries
+  search_tries: Int,         // how many changes the planner tries
+  shift_rules: ShiftRules?,  // none if breaks and shifts aren't planned
 }
 
 pub fn Day.flow_of(self, group: Size) -> read Flow { @flows[@groups[group].flow] }

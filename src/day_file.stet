@@ -2,7 +2,7 @@
 import json { Json }
 import time
 import ./clock { ClockTime, Minutes, TravelMinutes }
-import ./day { Headcount, Seats }
+import ./day { Drivers, Headcount, Seats }
 
 // Names are printed on posters, so they can't hold anything that would disturb a page.
 pub type Name = Text
@@ -21,6 +21,7 @@ pub data DayFile {
   max_wait: Minutes = 30,
   bus_minute_cost: Minutes = 10,
   search_tries: u32 = 200_000,
+  shifts: ShiftsEntry? = none,
 }
 
 pub DayFile is Json
@@ -42,7 +43,14 @@ pub data RoadEntry {
   minutes_back: TravelMinutes? = none,
 }
 
-pub data BusEntry { name: Name, seats: Seats, depot: Name, from: ClockTime, until: ClockTime }
+pub data BusEntry {
+  name: Name,
+  seats: Seats,
+  depot: Name,
+  from: ClockTime,
+  until: ClockTime,
+  drivers: Drivers? = none,
+}
 
 pub data FlowEntry {
   from: Name,
@@ -51,4 +59,15 @@ pub data FlowEntry {
   onward_to: Name? = none,
   off_trains: Map<Text, Headcount> = Map(),
   at_stop: Map<ClockTime, Headcount> = Map(),
+}
+
+pub type WorkMinutes = Minutes where it >= 1
+
+pub data ShiftsEntry {
+  max_spell: WorkMinutes = 270,
+  break_minutes: WorkMinutes = 45,
+  first_part: WorkMinutes = 15,
+  max_shift: WorkMinutes = 540,
+  handover: Minutes = 10,
+  relief_at: List<Name>? = none,  // both ends, if it's left out
 }

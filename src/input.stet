@@ -1,8 +1,8 @@
 // Reads a day's file, looks up the names in it, and refuses one that contradicts itself.
 import json
 import ./clock { ClockTime, DayClock }
-import ./day { Bus, Day, Flow, Group, Onward, Train }
-import ./day_file { BusEntry, DayFile, FlowEntry, StopEntry }
+import ./day { Bus, Day, Flow, Group, Onward, ShiftRules, Train }
+import ./day_file { BusEntry, DayFile, FlowEntry, ShiftsEntry, StopEntry }
 import ./input_rules {
   are_roads_of, both_ways, expected_in, headcount, is_arrival_in, is_bus_of, is_departure_in,
   is_group_of,
@@ -78,6 +78,7 @@ pub fn build_day(file: DayFile) -> Day {
     max_wait: file.max_wait,
     bus_minute_cost: file.bus_minute_cost,
     search_tries: file.search_tries,
+    shift_rules: build_shift_rules(file, stops),
   }
 
   for station in 0..file.stops.size { add_trains(edit day, file, station) }
@@ -160,7 +161,32 @@ fn build_bus(entry: BusEntry, clock: DayClock, roads: Roads) -> Bus {
     depot: find_place(roads.names, entry.depot),
     from,
     until,
+    drivers: entry.drivers else 1,
   }
+}
+
+fn build_shift_rules(file: DayFile, stops: Stops) -> ShiftRules? {
+  entry = file.shifts else {
+    bus = try file.buses.first_where(each => each.drivers is not none)
+    fail bad("bus {bus.name} has drivers, but the file has no shifts")
+  }
+
+  var relief_at: List<Stop> = [0, stops.size - 1]
+  if entry.relief_at is some(names) { relief_at = names.map(name => find_end(stops, name)) }
+  ShiftRules {
+    max_spell: entry.max_spell,
+    break_minutes: entry.break_minutes,
+    first_part: entry.first_part,
+    max_shift: entry.max_shift,
+    handover: entry.handover,
+    relief_at,
+  }
+}
+
+fn find_end(stops: Stops, name: Str) -> Stop {
+  if name == stops[0] { return 0 }
+  if name == stops[stops.size - 1] { return stops.size - 1 }
+  fail bad("{name} is in relief_at, but isn't an end of the closed stretch")
 }
 
 fn add_trains(edit day: Day, file: DayFile, station: Stop) {

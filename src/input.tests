@@ -1,4 +1,4 @@
-import ./samples { small_day, small_file }
+import ./samples { small_day, small_file, small_file_with_shifts }
 
 fn refusal_of(source: Str) -> Text {
   _ = read_day(source) catch e { return e.message }
@@ -90,4 +90,43 @@ test "a time that the clocks skip or show twice is refused, and so is a needless
     ("10-30", "27:00 winter", "27:00 winter has a season, but that time doesn't come twice"),
   )
   expect refusal_of(small_file.replace("03-13", date).replace("12:00", until)) == message
+}
+
+test "shifts are planned only if the file asks, and each of their fields has a default" {
+  expect small_day().shift_rules is none
+  day = read_day(small_file_with_shifts("").replace(`"seats": 30`, `"seats": 30, "drivers": 3`))
+  expect day.buses.map(bus => Int(bus.drivers)) == [1, 3]
+  expect day.shift_rules == ShiftRules {
+    max_spell: 270,
+    break_minutes: 45,
+    first_part: 15,
+    max_shift: 540,
+    handover: 10,
+    relief_at: [0, 2],
+  }
+}
+
+test "drivers may change at either end or at neither, but nowhere else" {
+  expect read_day(small_file_with_shifts(`"relief_at": ["Cuijk"]`)).shift_rules?.relief_at == [2]
+  expect read_day(small_file_with_shifts(`"relief_at": []`)).shift_rules?.relief_at == []
+  name = each("Berg", "Garage", "Elders")
+  expect refusal_of(small_file_with_shifts("\"relief_at\": [\"Aal\", \"{name}\"]"))
+    == "{name} is in relief_at, but isn't an end of the closed stretch"
+}
+
+test "a shift's lengths are 1 to 1,440 minutes, and only the handover may be 0" {
+  field = each("max_spell", "break_minutes", "first_part", "max_shift", "handover")
+  minutes = each(-1, 0, 1, 1440, 1441)
+  answer = refusal_of(small_file_with_shifts("\"{field}\": {minutes}"))
+  if minutes is 1 | 1440 or (minutes == 0 and field == "handover") {
+    expect answer == "accepted"
+  } else {
+    expect answer.starts_with("\"shifts.{field}\": must be ")
+  }
+}
+
+test "a bus has at least one driver, and has drivers only if the file has shifts" {
+  expect refusal_of(small_file_with_shifts("").replace(`"B2"`, `"B2", "drivers": 0`))
+    == `"buses[1].drivers": must be at least 1`
+  expect refusal(`"B2"`, `"B2", "drivers": 1`) == "bus B2 has drivers, but the file has no shifts"
 }

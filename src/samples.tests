@@ -52,6 +52,11 @@ pub const small_file = `
 
 pub fn small_day() -> Day { input.read_day(small_file) }
 
+// The sample, with these fields in its `shifts`.
+pub fn small_file_with_shifts(fields: Str) -> Text {
+  small_file.replace(`"search_tries"`, `"shifts": {` + fields + `}, "search_tries"`)
+}
+
 pub fn express(leaves: Int) -> Trip { Trip { direction: :outbound, service: :express, leaves } }
 
 pub fn stopping(leaves: Int) -> Trip { Trip { ..express(leaves), service: :stopping } }
