@@ -1,5 +1,7 @@
 // Days for the other tests to share.
-import ./day { Day }
+import json
+import ./day { Day, ShiftRules }
+import ./day_file { DayFile }
 import ./draft { Draft, Duty }
 import ./input
 import ./line { Trip }
@@ -74,3 +76,30 @@ pub fn draft_with(day: Day, duties: List<List<Trip>>) -> Draft {
 }
 
 pub fn plan_with(day: Day, duties: List<List<Trip>>) -> Plan { Plan(draft_with(day, duties)) }
+
+// An express takes 90 minutes, and the one bus is kept at Aal. Its turnaround is 5 minutes.
+pub fn long_line_file() -> DayFile {
+  json.decode_strict<DayFile>(`
+    {
+      "date": "2027-03-13",
+      "shifts": {},
+      "stops": [{"name": "Aal"}, {"name": "Berg"}],
+      "roads": [{"from": "Aal", "to": "Berg", "minutes": 90}],
+      "buses": [{"name": "101", "seats": 50, "depot": "Aal", "from": "06:00", "until": "30:00"}],
+      "travelers": []
+    }
+    `)
+}
+
+// Trips on that line, out at 08:00 and then back and forth, with these pauses between them.
+pub fn shuttle(pauses: [Int]) -> List<Trip> {
+  var trips: List<Trip> = [express(480)]
+  for at, pause in pauses {
+    leaves = trips[at].leaves + 90 + pause + 5
+    trips.push(if at % 2 == 0 { express_back(leaves) } else { express(leaves) })
+  }
+
+  trips
+}
+
+pub fn rules_of(day: Day) -> ShiftRules { day.shift_rules else panic("the day has shifts") }

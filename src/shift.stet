@@ -1,0 +1,136 @@
+// One driver's shift: its drives, and the breaks between them.
+import ./day { Bus, Day, ShiftRules }
+import ./line { Trip }
+import ./roads { Place }
+
+// `trip` is none for an empty drive.
+pub data Drive { trip: Trip?, from: Place, to: Place, leaves: Int, arrives: Int }
+
+// A pause that completes a break, or counts as the first part of one.
+pub data Rest { place: Place, from: Int, until: Int }
+
+// A shift is laid out a trip at a time. `to`, `ends` and the last two fields say how it stands
+// after its latest drive.
+pub type Shift {
+  pub readonly from: Place,
+  pub readonly starts: Int,
+  pub readonly to: Place,
+  pub readonly ends: Int,
+  pub readonly drives: List<Drive> = [],
+  pub readonly rests: List<Rest> = [],
+  pub readonly longest_spell: Int = 0,
+  spell: Int = 0,
+  has_first_part: Bool = false,
+}
+
+// The shift that drives trips[first..end] of a bus's duty, if a driver may.
+pub fn lay_out(
+  day: Day,
+  rules: ShiftRules,
+  bus: Bus,
+  trips: [Trip],
+  first: Size,
+  end: Size,
+) -> Shift? {
+  require first < end <= trips.size
+
+  var shift = try Shift.begin(day, rules, bus, trips, first)
+  for at in first..end {
+    if not shift.add_trip(day, rules, bus, trips, at) { return none }
+  }
+
+  if shift.can_end(day, rules, bus, trips.get(end)) { shift } else { none }
+}
+
+// A shift up to the turnaround for its first trip, or none if the bus can't leave its depot in
+// time.
+pub fn Shift.begin(day: Day, rules: ShiftRules, bus: Bus, trips: [Trip], first: Size) -> Shift? {
+  origin = day.line.origin(trips[first].direction)
+  from = if first == 0 { bus.depot } else { origin }
+  lead = if first == 0 { day.line.roads.minutes(from, origin) } else { rules.handover }
+  starts = turnaround_begins(day, trips[first]) - lead
+  if starts < bus.from { return none }
+  var shift = Shift { from, starts, to: from, ends: starts }
+  shift.drive_empty(day, rules, origin)
+  shift
+}
+
+// Drives trip number `at`, and then on to the next trip's first stop or to the depot. Returns false
+// if that breaks a rule, which no later trip can mend.
+pub fn Shift.add_trip(
+  edit self,
+  day: Day,
+  rules: ShiftRules,
+  bus: Bus,
+  trips: [Trip],
+  at: Size,
+) -> Bool {
+  trip = trips[at]
+  due = turnaround_begins(day, trip)
+  if @ends > due { return false }
+
+  // The handover is nobody's break.
+  if not @drives.is_empty() { @pause_until(rules, due) }
+  @drive(Drive {
+    trip,
+    from: @to,
+    to: day.line.terminus(trip.direction),
+    leaves: trip.leaves,
+    arrives: day.line.finish(trip),
+  })
+
+  next_place = if trips.get(at + 1) is some(next) {
+    day.line.origin(next.direction)
+  } else {
+    bus.depot
+  }
+
+  @drive_empty(day, rules, next_place)
+  @longest_spell <= rules.max_spell and @length() <= rules.max_shift
+}
+
+// Whether a new driver can take over for the bus's next trip, or if there's none, whether the bus
+// is home in time.
+pub fn Shift.can_end(self, day: Day, rules: ShiftRules, bus: Bus, next: Trip?) -> Bool {
+  trip = next else return @ends <= bus.until
+  rules.relief_at.has(@to) and @ends + rules.handover <= turnaround_begins(day, trip)
+}
+
+pub fn Shift.length(self) -> Int { @ends - @starts }
+
+pub fn Shift.driving(self) -> Int { @drives.sum(drive => drive.arrives - drive.leaves) }
+
+fn turnaround_begins(day: Day, trip: Trip) -> Int { trip.leaves - day.turnaround }
+
+// The drive is made at once, unless the driver needs a break first.
+fn Shift.drive_empty(edit self, day: Day, rules: ShiftRules, to: Place) {
+  if to == @to { return }
+  minutes = day.line.roads.minutes(@to, to)
+  if @spell + minutes > rules.max_spell { @pause_until(rules, @ends + @break_needs(rules)) }
+  @drive(Drive { trip: none, from: @to, to, leaves: @ends, arrives: @ends + minutes })
+}
+
+fn Shift.drive(edit self, drive: Drive) {
+  @drives.push(drive)
+  @to = drive.to
+  @ends = drive.arrives
+  @spell += drive.arrives - drive.leaves
+  @longest_spell = max(@longest_spell, @spell)
+}
+
+// The shortest pause that would complete a break.
+fn Shift.break_needs(self, rules: ShiftRules) -> Int {
+  rules.break_minutes - if @has_first_part { rules.first_part } else { 0 }
+}
+
+fn Shift.pause_until(edit self, rules: ShiftRules, until: Int) {
+  completes_break = until - @ends >= @break_needs(rules)
+  is_first_part = not completes_break and not @has_first_part and until - @ends >= rules.first_part
+  if completes_break or is_first_part {
+    @rests.push(Rest { place: @to, from: @ends, until })
+    @has_first_part = is_first_part
+  }
+
+  if completes_break { @spell = 0 }
+  @ends = until
+}
