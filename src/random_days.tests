@@ -3,7 +3,7 @@ import random
 import time
 import ./clock { ClockTime }
 import ./day_file {
-  ArrivalEntry, BusEntry, DayFile, DepartureEntry, FlowEntry, RoadEntry, StopEntry,
+  ArrivalEntry, BusEntry, DayFile, DepartureEntry, FlowEntry, RoadEntry, ShiftsEntry, StopEntry,
 }
 
 // Everything happens in the few hours after `start`.
@@ -31,6 +31,26 @@ pub fn random_file(seed: u64) -> DayFile {
 
   if not file.buses.is_empty() and maker.rng.chance(0.5) { maker.add_garage(edit file) }
   file
+}
+
+// The same day, with limits so short that a few trips reach them. Round numbers make ties common.
+pub fn random_file_with_shifts(seed: u64) -> DayFile {
+  var file = random_file(seed), rng = random.new(~seed)
+  var shifts = ShiftsEntry {
+    max_spell: rng.between(4, 18) * 5,
+    break_minutes: rng.between(1, 6) * 5,
+    first_part: rng.between(1, 3) * 5,
+    max_shift: rng.between(8, 40) * 5,
+    handover: rng.below(4) * 5,
+  }
+
+  ends = [file.stops[0].name, file.stops[file.stops.size - 1].name]
+  if rng.chance(0.5) { shifts.relief_at = ends.filter(_ => rng.chance(0.7)) }
+  for edit bus in file.buses {
+    if rng.chance(0.7) { bus.drivers = rng.between(1, 4) }
+  }
+
+  DayFile { ..file, shifts }
 }
 
 // Moves the first bus to a depot off the line. Its roads may make a shortcut between two stops.

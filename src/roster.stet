@@ -1,0 +1,71 @@
+// Cuts a bus's duty into its drivers' shifts.
+import ./day { Bus, Day, ShiftRules }
+import ./line { Trip }
+import ./shift { Shift, lay_out }
+
+// The fewest shifts that keep the rules, or none if the bus's drivers can't work these trips. Among
+// those, the longest shift is shortest, then the first change is earliest, and so on.
+pub fn cut_into_shifts(day: Day, rules: ShiftRules, bus: Bus, trips: [Trip]) -> List<Shift>? {
+  spans = try best_cut(possible_spans(day, rules, bus, trips), trips.size)
+  spans.map(span => {
+    lay_out(day, rules, bus, trips, span.first, span.end) else panic("a driver can work this span")
+  })
+}
+
+// The trips from number `first` up to `end`, which one driver can work in a shift of this length.
+data Span { first: Size, end: Size, length: Int }
+
+// In order of `first`, and then of `end`. A span is left out if the trips before it would use up
+// the bus's drivers, or as many as the whole duty needs.
+fn possible_spans(day: Day, rules: ShiftRules, bus: Bus, trips: [Trip]) -> List<Span> {
+  var spans = List<Span>(), fewest_before = List.filled(trips.size + 1, Int(bus.drivers))
+  fewest_before[0] = 0
+  for first in 0..trips.size {
+    if fewest_before[first] >= fewest_before[trips.size] { continue }
+    var shift = Shift.begin(day, rules, bus, trips, first) else continue
+    for end in first + 1..=trips.size {
+      if not shift.add_trip(day, rules, bus, trips, end - 1) { break }
+      if not shift.can_end(day, rules, bus, trips.get(end)) { continue }
+      spans.push(Span { first, end, length: shift.length() })
+      fewest_before[end] = min(fewest_before[end], fewest_before[first] + 1)
+    }
+  }
+
+  spans
+}
+
+// How well some trips can be cut. Less is better.
+data Fit { shifts: Int, longest: Int }
+
+Fit is Ordered
+
+// The best fit for a span and all the trips after it.
+fn fit_from(span: Span, best_from: [Fit?]) -> Fit? {
+  rest = try best_from[span.end]
+  Fit { shifts: rest.shifts + 1, longest: max(rest.longest, span.length) }
+}
+
+fn best_cut(spans: [Span], trip_count: Size) -> List<Span>? {
+  var best_from: List<Fit?> = List.filled(trip_count + 1, none)
+  best_from[trip_count] = Fit { shifts: 0, longest: 0 }
+  for span in reverse spans {
+    fit = fit_from(span, best_from) else continue
+    best_from[span.first] = min(fit, best_from[span.first] else fit)
+  }
+
+  // The later shifts only have to be as short as the whole duty's longest, and not as short as they
+  // could be, which may let a change come earlier.
+  best = try best_from[0]
+  var cut = List<Span>(), first = 0
+  for span in spans {
+    fit = fit_from(span, best_from) else continue
+    if span.first == first
+        and cut.size + fit.shifts == best.shifts
+        and fit.longest <= best.longest {
+      cut.push(span)
+      first = span.end
+    }
+  }
+
+  cut
+}
