@@ -5,7 +5,7 @@ import ./draft { Draft, Duty }
 import ./duties { can_drive, earliest_after }
 import ./journeys { missing_last_train }
 import ./line { Service, Trip, direction_between }
-import ./score { Score, duty_cost }
+import ./score { Score }
 
 // The trip that would leave the group's stop just as it's ready, if this service can carry it.
 pub fn trip_to_meet(day: Day, group: Size, service: Service) -> Trip? {
@@ -74,15 +74,16 @@ fn send_bus(edit draft: Draft, group: Size, need: Need) -> Bool {
 // A duty with one more trip in it. A lower rank is better.
 data Offer { trip: Trip, duty: Duty, rank: (Int, Int, Int) }
 
-// None if the bus isn't free for the trip.
+// None if the bus isn't free for the trip, or its drivers can't add it to their work.
 fn offer_of(draft: Draft, at: Size, trip: Trip) -> Offer? {
   day = draft.day
   bus = day.buses[at]
   var trips = draft.duties[at]
   trips.insert(trips.partition_point(other => other.leaves < trip.leaves), trip)
   if not can_drive(day, bus, trips) { return none }
-  cost = duty_cost(day, bus, trips) - duty_cost(day, bus, draft.duties[at])
-  Offer { trip, duty: Duty { bus: at, trips }, rank: (day.line.finish(trip), cost, -bus.seats) }
+  duty = Duty { bus: at, trips }
+  cost = draft.extra_cost(duty, try draft.shifts_for(duty))
+  Offer { trip, duty, rank: (day.line.finish(trip), cost, -bus.seats) }
 }
 
 // Every bus that could fetch the group: the quickest first, then the cheapest, then the largest.

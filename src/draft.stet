@@ -1,11 +1,13 @@
 // A plan that's being worked on. The planner may propose any change, and only those that the buses
-// can drive get in.
+// and their drivers can drive get in.
 import ./day { Day }
 import ./duties { can_drive, is_drivable }
 import ./line { Direction, Trip, direction_between }
 import ./queues { Queues }
-import ./score { Score, duty_cost, score_travelers }
+import ./roster { cut_into_shifts }
+import ./score { Score, duty_cost, relief_cost, score_travelers }
 import ./seating { Run, Seating, seat, times_run }
+import ./shift { Shift }
 
 // New trips for one bus, in place of all that it has.
 pub data Duty { bus: Size, trips: List<Trip> }
@@ -16,7 +18,8 @@ data OneWay { expected: Int, timetable: List<Run>, score: Score }
 
 pub type Draft {
   pub readonly day: Day,
-  pub readonly duties: List<List<Trip>>,  // one for each of the day's buses
+  pub readonly duties: List<List<Trip>>,   // one for each of the day's buses
+  pub readonly shifts: List<List<Shift>>,  // for each bus, and all empty unless the day has rules
   pub readonly score: Score,
   queues: Queues,
   ways: List<OneWay>,
@@ -55,6 +58,7 @@ pub fn Draft.new(take day: Day) -> Draft {
 
   Draft {
     duties: List.filled(day.buses.size, []),
+    shifts: List.filled(day.buses.size, []),
     score: total_score(ways[0].score, ways[1].score, 0),
     queues: Queues(day),
     ways,
@@ -151,18 +155,32 @@ fn is_same_for_travelers(day: Day, a: [Run], b: [Run]) -> Bool {
   true
 }
 
-// Makes a change if the buses can drive it and the score would then be below `limit`. Returns
-// whether it did.
+// None if the bus's drivers can't work the duty. It's empty if the day has no rules for shifts.
+pub fn Draft.shifts_for(self, duty: Duty) -> List<Shift>? {
+  rules = @day.shift_rules else return []
+  cut_into_shifts(@day, rules, @day.buses[duty.bus], duty.trips)
+}
+
+// How much more the bus would cost with this duty and these shifts than it does now.
+pub fn Draft.extra_cost(self, duty: Duty, shifts: [Shift]) -> Int {
+  bus = @day.buses[duty.bus]
+  now = duty_cost(@day, bus, @duties[duty.bus]) + relief_cost(@day, @shifts[duty.bus].size)
+  duty_cost(@day, bus, duty.trips) + relief_cost(@day, shifts.size) - now
+}
+
+// Makes a change if the buses and their drivers can drive it, and the score would then be below
+// `limit`. Returns whether it did.
 pub fn Draft.try_change(edit self, change: [Duty], limit: Score) -> Bool {
   proved require names_each_bus_once(change)
   claim if result { @score < limit } else { @score == old @score }
 
   if not change.all(duty => can_drive(@day, @day.buses[duty.bus], duty.trips)) { return false }
 
-  var fleet_cost = @fleet_cost
+  var fleet_cost = @fleet_cost, new_shifts = List<List<Shift>>()
   for duty in change {
-    bus = @day.buses[duty.bus]
-    fleet_cost += duty_cost(@day, bus, duty.trips) - duty_cost(@day, bus, @duties[duty.bus])
+    shifts = @shifts_for(duty) else return false
+    fleet_cost += @extra_cost(duty, shifts)
+    new_shifts.push(shifts)
   }
 
   outbound = @way_with(change, :outbound)
@@ -170,7 +188,11 @@ pub fn Draft.try_change(edit self, change: [Duty], limit: Score) -> Bool {
   score = total_score(outbound.score, inbound.score, fleet_cost)
   if score >= limit { return false }
 
-  for duty in change { @duties[duty.bus] = duty.trips }
+  for at, duty in change {
+    @duties[duty.bus] = duty.trips
+    @shifts[duty.bus] = new_shifts[at]
+  }
+
   @ways = [outbound, inbound]
   @fleet_cost = fleet_cost
   @score = score

@@ -1,4 +1,5 @@
-import ./samples { express, express_back, small_day, stopping }
+import ./input { build_day }
+import ./samples { draft_with, express, express_back, long_line_file, shuttle, small_day, stopping }
 
 const any_score = Score { unserved: Int.max_value() }
 
@@ -40,4 +41,20 @@ test "if both get there in the same minute, travelers wait for the express" {
   expect runs.map(run => draft.day.line.finish(run.trip)) == [511, 511]
   on_express = runs.filter(run => run.bus == express_bus)[0].most_on_board()
   expect on_express == draft.day.buses[express_bus].seats
+}
+
+test "a change that the bus's drivers can't work isn't made" {
+  var draft = Draft(build_day(long_line_file()))
+  expect not draft.try_change([Duty { bus: 0, trips: shuttle([0, 0, 44]) }], any_score)
+  expect draft.try_change([Duty { bus: 0, trips: shuttle([0, 0, 45]) }], any_score)
+  expect draft.shifts[0].size == 1
+}
+
+test "a change of driver costs as much as an hour's driving" {
+  var day = build_day(long_line_file())
+  day.buses[0].drivers = 2
+  day.bus_minute_cost = 7
+  one_driver = draft_with(day, [shuttle([15, 30, 0])])
+  two_drivers = draft_with(day, [shuttle([30, 15, 0])])
+  expect two_drivers.score == one_driver.score.worse_by(60 * 7)
 }

@@ -6,10 +6,12 @@ import ./duties { is_drivable }
 import ./line { Trip }
 import ./search
 import ./seating { Run, Seating, counts_everyone, is_within_capacity, suits, times_run }
+import ./shift { Shift }
 
 pub type Plan {
   pub readonly day: Day,
-  pub readonly duties: List<List<Trip>>,  // one for each of the day's buses
+  pub readonly duties: List<List<Trip>>,   // one for each of the day's buses
+  pub readonly shifts: List<List<Shift>>,  // for each bus, and all empty unless the day has rules
   pub readonly seating: Seating,
 }
   // Each bus can reach its next trip before that trip leaves.
@@ -52,7 +54,13 @@ fn tidy(edit draft: Draft) {
 }
 
 pub fn Plan.new(draft: Draft) -> Plan {
-  plan = Plan { day: draft.day, duties: draft.duties, seating: draft.seating() }
+  plan = Plan {
+    day: draft.day,
+    duties: draft.duties,
+    shifts: draft.shifts,
+    seating: draft.seating(),
+  }
+
   for bus, trips in plan.duties {
     if plan.runs_of(bus).map(run => run.trip) != trips {
       panic("travelers are seated on exactly the trips that are in the duties")

@@ -6,14 +6,23 @@ import ./draft { Duty }
 import ./input { build_day }
 import ./line { Direction, Service }
 import ./model
-import ./random_days { random_file }
+import ./random_days { random_file, random_file_with_shifts }
 import ./samples { draft_with, express, plan_with, small_file, stopping }
 import ./score { Score }
+import ./shift_model
 
 test "by the model's clock, no bus is ever late" (seed: u64) {
   file = random_file(seed)
   plan = plan_day(build_day(file))
   for at, bus in file.buses { expect model.is_never_late(file, bus, plan.duties[at]) }
+}
+
+test "by the model's rules, each bus's drivers can work its duty" (seed: u64) {
+  file = random_file_with_shifts(seed)
+  plan = plan_day(build_day(file))
+  for at, bus in file.buses {
+    expect shift_model.best_shifts(file, bus, plan.duties[at])?.size == plan.shifts[at].size
+  }
 }
 
 fn expect_seated_as_in_model(file: DayFile, plan: Plan) {
@@ -134,12 +143,13 @@ fn trips_at(leaves: Int) -> List<Trip> {
 }
 
 // The search hides much of what the passes after it would miss.
-fn with_and_without_search(file: DayFile) -> DayFile {
+fn with_and_without_search(seed: u64) -> DayFile {
+  file = each(random_file(seed), random_file_with_shifts(seed))
   DayFile { ..file, search_tries: each(file.search_tries, 0) }
 }
 
 test "no bus is free for a trip that would let fewer travelers down" (seed: u64) {
-  file = with_and_without_search(random_file(seed))
+  file = with_and_without_search(seed)
   plan = plan_day(build_day(file))
   var draft = draft_with(plan.day, plan.duties)
   fewer = Score { ..draft.score, minutes: Int.min_value() }
@@ -154,7 +164,7 @@ test "no bus is free for a trip that would let fewer travelers down" (seed: u64)
 }
 
 test "every trip is worth running, and none would be better a minute earlier" (seed: u64) {
-  plan = plan_day(build_day(with_and_without_search(random_file(seed))))
+  plan = plan_day(build_day(with_and_without_search(seed)))
   var draft = draft_with(plan.day, plan.duties)
   for bus, trips in plan.duties {
     for at in 0..trips.size {

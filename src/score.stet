@@ -42,3 +42,10 @@ fn call_out_minutes(trip_count: Size) -> Int { 240 * trip_count / (trip_count + 
 pub fn duty_cost(day: Day, bus: Bus, trips: [Trip]) -> Int {
   (call_out_minutes(trips.size) + driving_minutes(day, bus, trips)) * day.bus_minute_cost
 }
+
+const minutes_per_relief = 60  // A change of driver costs as much as this much driving.
+
+// What one bus's changes of driver cost, in traveler minutes.
+pub fn relief_cost(day: Day, shift_count: Size) -> Int {
+  max(shift_count - 1, 0) * minutes_per_relief * day.bus_minute_cost
+}
