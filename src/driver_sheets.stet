@@ -1,45 +1,48 @@
-// Driver sheets: one for each bus that's used, from leaving the depot to getting back.
+// Driver sheets: one for each shift, or if shifts aren't planned, for each bus that's used.
 import ./day { Day }
-import ./duties { driving_minutes }
 import ./page
 import ./plan { Plan }
-import ./roads { Place }
 import ./seating { Run }
+import ./shift { Drive, Shift, whole_duty }
 
 pub fn driver_pages(plan: Plan) -> List<Text> {
   var pages = List<Text>()
-  for bus, trips in plan.duties {
-    if not trips.is_empty() { pages.push(driver_sheet(plan, bus)) }
+  for at, trips in plan.duties {
+    if trips.is_empty() { continue }
+    bus = plan.day.buses[at]
+    runs = plan.runs_of(at)
+    title = "DRIVER SHEET for bus {bus.name}, {bus.seats.with_noun("seat")}"
+    if plan.day.shift_rules is none {
+      pages.push(driver_sheet(plan.day, title, whole_duty(plan.day, bus, trips), runs))
+      continue
+    }
+
+    for before, shift in plan.shifts[at] {
+      number = "shift {before + 1} of {plan.shifts[at].size}"
+      pages.push(driver_sheet(plan.day, "{title}, {number}", shift, runs))
+    }
   }
 
   pages
 }
 
-fn driver_sheet(plan: Plan, at: Size) -> Text {
-  day = plan.day
-  bus = day.buses[at]
-  runs = plan.runs_of(at)
+// `runs` are those of the shift's bus.
+fn driver_sheet(day: Day, title: Str, shift: Shift, runs: [Run]) -> Text {
+  var rows = List<List<Text>>(), now = shift.starts
+  for drive in shift.drives {
+    if drive.trip is some(trip) {
+      run = runs.first_where(each => each.trip == trip) else panic("every trip has its run")
+      rows.append(trip_rows(day, run, now))
+    } else {
+      rows.append(empty_drive(day, drive))
+    }
 
-  // The bus leaves its depot as late as it can. After that, it makes each empty drive at once.
-  first = runs[0].trip
-  drive_out = day.line.roads.minutes(bus.depot, day.line.origin(first.direction))
-  starts = first.leaves - day.turnaround - drive_out
-  var rows = List<List<Text>>(), place = bus.depot, now = starts
-  for run in runs {
-    origin = day.line.origin(run.trip.direction)
-    rows.append(empty_drive(day, place, origin, now))
-    rows.append(trip_rows(day, run, now + day.line.roads.minutes(place, origin)))
-    place = day.line.terminus(run.trip.direction)
-    now = day.line.finish(run.trip)
+    now = drive.arrives
   }
 
-  rows.append(empty_drive(day, place, bus.depot, now))
-  ends = now + day.line.roads.minutes(place, bus.depot)
-  depot = day.line.roads.names[bus.depot]
-  driving = driving_minutes(day, bus, plan.duties[at])
-  page.heading(day, "DRIVER SHEET for bus {bus.name}, {bus.seats.with_noun("seat")}")
-    + "\nStart at {depot} at {day.clock.show(starts)}, and end there at {day.clock.show(ends)}.\n"
-    + "{runs.size.with_noun("trip")}, {driving} minutes on the road.\n"
+  page.heading(day, title)
+    + totals(day, shift)
+    + rest_lines(day, shift)
     + page.columns(["Drive", "Place", "Arrive", "Leave", "Off", "On"], rows, [
       :left,
       :left,
@@ -50,12 +53,31 @@ fn driver_sheet(plan: Plan, at: Size) -> Text {
     ])
 }
 
-fn empty_drive(day: Day, from: Place, to: Place, leaves: Int) -> List<List<Text>> {
-  if from == to { return [] }
+fn totals(day: Day, shift: Shift) -> Text {
+  start = "at {day.line.roads.names[shift.from]} at {day.clock.show(shift.starts)}"
+  end = if shift.to == shift.from { "there" } else { "at {day.line.roads.names[shift.to]}" }
+  trips = shift.drives.count(drive => drive.trip is not none)
+  "\nStart {start}, and end {end} at {day.clock.show(shift.ends)}.\n"
+    + "{trips.with_noun("trip")}, {shift.driving()} minutes on the road.\n"
+}
+
+fn rest_lines(day: Day, shift: Shift) -> Text {
+  rules = day.shift_rules else return ""
+  var lines = ""
+  for rest in shift.rests {
+    kind = if rest.until - rest.from < rules.break_minutes { "Part break" } else { "Break" }
+    times = "from {day.clock.show(rest.from)} to {day.clock.show(rest.until)}"
+    lines.add("{kind} at {day.line.roads.names[rest.place]} {times}.\n")
+  }
+
+  lines
+}
+
+fn empty_drive(day: Day, drive: Drive) -> List<List<Text>> {
   [
     [],
-    ["Empty", day.line.roads.names[from], "", day.clock.show(leaves)],
-    ["", day.line.roads.names[to], day.clock.show(leaves + day.line.roads.minutes(from, to))],
+    ["Empty", day.line.roads.names[drive.from], "", day.clock.show(drive.leaves)],
+    ["", day.line.roads.names[drive.to], day.clock.show(drive.arrives)],
   ]
 }
 

@@ -42,6 +42,20 @@ pub fn lay_out(
   if shift.can_end(day, rules, bus, trips.get(end)) { shift } else { none }
 }
 
+const no_limits = ShiftRules {
+  max_spell: Int.max_value(),
+  break_minutes: Int.max_value(),
+  first_part: Int.max_value(),
+  max_shift: Int.max_value(),
+  handover: 0,
+  relief_at: [],
+}
+
+// A whole duty as one shift with no breaks, for a day that has no rules for shifts.
+pub fn whole_duty(day: Day, bus: Bus, trips: [Trip]) -> Shift {
+  lay_out(day, no_limits, bus, trips, 0, trips.size) else panic("the bus can drive its duty")
+}
+
 // A shift up to the turnaround for its first trip, or none if the bus can't leave its depot in
 // time.
 pub fn Shift.begin(day: Day, rules: ShiftRules, bus: Bus, trips: [Trip], first: Size) -> Shift? {
