@@ -3,9 +3,10 @@ import ./delays { delays_page }
 import ./driver_sheets { driver_pages }
 import ./plan { Plan }
 import ./posters { poster_pages }
+import ./shift_list { shifts_page }
 import ./summary { summary_page }
 
-pub type Part = summary | posters | drivers | delays
+pub type Part = summary | posters | drivers | shifts | delays
 
 // A form feed makes a printer start a new sheet.
 const page_break = "\u{c}\n"
@@ -15,6 +16,7 @@ fn pages(plan: Plan, part: Part) -> List<Text> {
     :summary => [summary_page(plan)]
     :posters => poster_pages(plan)
     :drivers => driver_pages(plan)
+    :shifts => if plan.day.shift_rules is none { [] } else { [shifts_page(plan)] }
     :delays => [delays_page(plan)]
   }
 }

@@ -26,6 +26,10 @@ fn main() -> u8 {
   options = cli.read<Options>("busplan") catch e { return cli.report(e) }
   source = io.read_text(options.file.path()) catch e { return report(2, "{e}") }
   day = input.read_day(source) catch e { return report(2, e.message) }
+  if options.only == :shifts and day.shift_rules is none {
+    return report(2, "--only shifts needs a file that has shifts")
+  }
+
   plan = plan_day(day)
   io.with_stdout(add => add(print_out(plan, options.only))) catch e {
     return report(3, "the output is incomplete: {e}")

@@ -1,12 +1,13 @@
 // These tests run the real main on a simulated machine.
 import tasks
 import server/scenarios { CommandResult, run_command, start_command }
-import ./samples { small_file }
+import ./samples { small_file, small_file_with_shifts }
 
 // Those off IC 3 can't make the sample's last train, so good.json has it leave later.
 fn with_tool(scene: fn()) {
   scenarios.run(main, autostart: false, () => {
     scenarios.write_file("good.json", small_file.replace("09:05", "09:35"))
+    scenarios.write_file("shifts.json", small_file_with_shifts(""))
     scenarios.write_file("tight.json", small_file)
     scenarios.write_file("bad.json", small_file.replace("B2", "B1"))
     scene()
@@ -42,8 +43,21 @@ test "with no buses, everyone is left waiting, and that alone is a warning" with
 
 test "parts that are printed by separate runs are of the same plan" with scenarios {
   with_tool(() => {
-    parts = Part.all.map(part => run_command("good.json --only {part.name}").stdout)
-    expect parts.join("\u{c}\n") == run_command("good.json").stdout
+    parts = Part.all.map(part => run_command("shifts.json --only {part.name}").stdout)
+    expect parts.join("\u{c}\n") == run_command("shifts.json").stdout
+
+    usual_parts = Part.all.filter(part => part != :shifts)
+    usual_pages = usual_parts.map(part => run_command("good.json --only {part.name}").stdout)
+    expect usual_pages.join("\u{c}\n") == run_command("good.json").stdout
+  })
+}
+
+test "the page of shifts is refused for a file that has none" with scenarios {
+  with_tool(() => {
+    expect run_command("good.json --only shifts") == CommandResult {
+      exit_code: 2,
+      stderr: "busplan: --only shifts needs a file that has shifts\n",
+    }
   })
 }
 
@@ -66,7 +80,10 @@ test "a reader that goes away ends the tool with 141" with scenarios {
 }
 
 test "a damaged file is refused or planned, with no panic or hang" (position: u16, new_byte: u8?) {
-  var source = copy small_file.bytes
+  var source = copy each(
+    Text(small_file),
+    small_file_with_shifts(`"max_spell": 60, "relief_at": ["Aal"]`),
+  ).bytes
   index = Int(position) % source.size
   if new_byte is some(byte) { source[index] = byte } else { source.truncate(index) }
   _ = tasks.isolated(limits: tasks.Limits { cpu: :total(1s), memory: 1 << 28 }, () => {

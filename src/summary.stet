@@ -15,6 +15,7 @@ pub fn warning(plan: Plan) -> Text? {
 pub fn summary_page(plan: Plan) -> Text {
   page.heading(plan.day, "PLAN")
     + totals(plan)
+    + drivers_used(plan)
     + group_table(plan.day, "Left waiting", plan.seating.left_waiting.map(count => Int(count)))
     + group_table(
       plan.day,
@@ -36,6 +37,14 @@ fn totals(plan: Plan) -> Text {
     Buses:     {plan.duties.count(trips => not trips.is_empty())} of {plan.day.buses.size} used
 
     """
+}
+
+fn drivers_used(plan: Plan) -> Text {
+  if plan.day.shift_rules is none { return "" }
+
+  // A bus may have any number of drivers.
+  drivers = plan.day.buses.map(bus => i128(bus.drivers)).sum()
+  "Drivers:   {plan.shifts.sum(shifts => shifts.size)} of {drivers} used\n"
 }
 
 // Lists the groups whose count isn't zero.

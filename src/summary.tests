@@ -1,4 +1,5 @@
-import ./samples { express, plan_with, small_day, stopping }
+import ./input { read_day }
+import ./samples { express, plan_with, small_day, small_file_with_shifts, stopping }
 
 test "the summary accounts for everyone, and lists each trip" {
   plan = plan_with(small_day(), [[express(518)], [stopping(485)]])
@@ -23,4 +24,12 @@ test "the summary accounts for everyone, and lists each trip" {
 
     """
   expect warning(plan) == "45 travelers left waiting, and 10 too late for the last train"
+}
+
+test "with shifts, the summary counts them out of all the buses' drivers, however many" {
+  (drivers, total) = each((3, "6"), (Int.max_value(), "18446744073709551614"))
+  var day = read_day(small_file_with_shifts(`"max_shift": 100`))
+  for edit bus in day.buses { bus.drivers = drivers }
+  expect summary_page(plan_with(day, [[express(485), express(600)], []]))
+    .contains("Buses:     1 of 2 used\nDrivers:   2 of {total} used\n\n")
 }
