@@ -8,7 +8,8 @@ import ./model { BusTrip, Traveler }
 import ./plan { plan_day }
 import ./poster_model { expected_posters }
 import ./printed { Drive, between }
-import ./random_days { random_file }
+import ./random_days { random_file, random_file_with_shifts }
+import ./shift_model { ModelShift, best_shifts }
 
 test "any day prints, with a page for each poster and each bus that's used" (seed: u64) {
   file = random_file(seed)
@@ -203,6 +204,107 @@ test "the summary lists just the travelers whom the sheets' trips let down" (see
     == journeys_of(file, too_late)
 }
 
+// A file with shifts has any number of sheets for each bus.
+fn sheets_of(text: Str, bus: BusEntry) -> List<Text> {
+  all_pages = text.split_text(page_break).map(page => Text(page))
+  all_pages.filter(page => page.starts_with("DRIVER SHEET for bus {bus.name}, {bus.seats} seats, "))
+}
+
+fn model_shifts(file: DayFile, bus: BusEntry, sheets: [Text]) -> List<ModelShift> {
+  drives = sheets.flat_map(sheet => printed.drives(sheet))
+  best_shifts(file, bus, drives.filter_map(drive => trip_of(file, drive)))
+    else panic("the bus's drivers can work its trips")
+}
+
+// On a day when the clocks don't change.
+fn show(minute: Int) -> Text {
+  as_printed(Date.of(2027, 3, 13) else panic("that's a date"), minute)
+}
+
+// The lines between a sheet's heading and its table.
+fn sheet_intro(file: DayFile, shift: ModelShift, trips: Int) -> Text {
+  rules = file.shifts else panic("the file has shifts")
+  end = if shift.to == shift.from { "there" } else { "at {shift.to}" }
+  var lines = "Start at {shift.from} at {show(shift.starts)}, and end {end} at {show(shift.ends)}."
+  lines.add("\n{trips.with_noun("trip")}, {shift.driving} minutes on the road.")
+  for (place, from, until) in shift.rests {
+    kind = if until - from >= rules.break_minutes { "Break" } else { "Part break" }
+    lines.add("\n{kind} at {place} from {show(from)} to {show(until)}.")
+  }
+
+  lines
+}
+
+// The rows have to take the driver from the shift's start to its end, with all of its driving.
+fn follow_shift(file: DayFile, shift: ModelShift, drives: [Drive]) {
+  var place = shift.from, now = shift.starts, driven = 0
+  for drive in drives {
+    first = drive.rows[0]
+    last = drive.rows[drive.rows.size - 1]
+    leaves = printed.time(first["Leave"])
+    expect first["Place"] == place
+    if drive.kind == "Empty" {
+      expect leaves == now or shift.rests.has((place, now, leaves))
+      expect printed.time(last["Arrive"]) - leaves == model.road_minutes(file, place, last["Place"])
+    } else {
+      expect printed.time(first["Arrive"]) == now and leaves - now >= file.turnaround
+    }
+
+    place = last["Place"]
+    now = printed.time(last["Arrive"])
+    driven += now - leaves
+  }
+
+  expect (place, now, driven) == (shift.to, shift.ends, shift.driving)
+}
+
+test "each of the model's shifts has a sheet, and each trip is on just one" (seed: u64) {
+  file = random_file_with_shifts(seed)
+  text = print_out(plan_day(build_day(file)), none)
+  var trip_rows = List<List<Text>>()
+  for bus in file.buses {
+    sheets = sheets_of(text, bus)
+    shifts = model_shifts(file, bus, sheets)
+    expect sheets.size == shifts.size
+    for at, sheet in sheets {
+      drives = printed.drives(sheet)
+      trips = drives.filter(drive => drive.kind != "Empty")
+      expect between(sheet, "seats, ", "\n") == "shift {at + 1} of {shifts.size}"
+      expect between(sheet, "=\n\n", "\n\n") == sheet_intro(file, shifts[at], trips.size)
+      follow_shift(file, shifts[at], drives)
+      trip_rows.append(trips.map(drive => summary_row(bus, drive)))
+    }
+  }
+
+  expect printed.rows(text.cut_text(page_break).0, "Leaves").map(row => row.values()).sorted()
+    == trip_rows.sorted()
+}
+
+test "the page of shifts and the summary have the model's shifts" (seed: u64) {
+  file = random_file_with_shifts(seed)
+  plan = plan_day(build_day(file))
+  text = print_out(plan, none)
+  var rows = List<List<Text>>()
+  for bus in file.buses {
+    for at, shift in model_shifts(file, bus, sheets_of(text, bus)) {
+      rows.push([
+        bus.name,
+        "{at + 1}",
+        show(shift.starts),
+        shift.from,
+        show(shift.ends),
+        shift.to,
+        "{shift.driving}",
+        "{shift.longest_spell}",
+      ])
+    }
+  }
+
+  expect printed.rows(print_out(plan, :shifts), "Bus").map(row => row.values()) == rows
+  expect between(text, "Drivers:   ", " used")
+    == "{rows.size} of {file.buses.sum(bus => bus.drivers else 1)}"
+}
+
 // The lines that are printed if all of the file happens `delay` minutes later, counting from this
 // date's midnight. They're without their padding, and without the date.
 fn lines_on(date: Date, file: DayFile, delay: Int) -> List<Text> {
@@ -218,7 +320,7 @@ test "a change of the clocks alters how times are written, and nothing else" (
   seed: u64,
   delay: u8,
 ) {
-  file = random_file(seed)
+  file = each(random_file(seed), random_file_with_shifts(seed))
   text = each("2027-03-27", "2027-03-28", "2027-10-30", "2027-10-31")
   date = Date.parse(text) else panic("that's a date")
   expect lines_on(date, file, delay) == lines_on(file.date, file, delay)
