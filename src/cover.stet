@@ -6,6 +6,7 @@ import ./duties { can_drive, earliest_after }
 import ./journeys { missing_last_train }
 import ./line { Service, Trip, direction_between }
 import ./score { Score }
+import ./shift { useful_pauses }
 
 // The trip that would leave the group's stop just as it's ready, if this service can carry it.
 pub fn trip_to_meet(day: Day, group: Size, service: Service) -> Trip? {
@@ -89,20 +90,32 @@ fn offer_of(draft: Draft, at: Size, trip: Trip) -> Offer? {
 // Every bus that could fetch the group: the quickest first, then the cheapest, then the largest.
 fn offers_for(draft: Draft, group: Size) -> List<Offer> {
   day = draft.day
-  var offers = List<Offer>()
+  var offers = List<Offer>(), pauses: List<Int> = [0]
+  if day.shift_rules is some(rules) { pauses.append(useful_pauses(rules).sorted()) }
   for wanted in trips_to_meet(day, group) {
     for at, bus in day.buses {
       trips = draft.duties[at]
       for gap in 0..=trips.size {
-        leaves = max(wanted.leaves, earliest_after(day, bus, trips[..gap], wanted))
-        if leaves > wanted.leaves + day.max_wait { continue }
-        if offer_of(draft, at, Trip { ..wanted, leaves }) is some(offer) { offers.push(offer) }
+        earliest = earliest_after(day, bus, trips[..gap], wanted)
+        if first_offer(draft, at, wanted, earliest, pauses) is some(offer) { offers.push(offer) }
       }
     }
   }
 
   offers.sort_by(offer => offer.rank)
   offers
+}
+
+// The bus could leave at `earliest`. The trip is held for the first of the pauses that its drivers
+// can manage with.
+fn first_offer(draft: Draft, at: Size, wanted: Trip, earliest: Int, pauses: [Int]) -> Offer? {
+  for pause in pauses {
+    leaves = max(wanted.leaves, earliest + pause)
+    if leaves > wanted.leaves + draft.day.max_wait { break }
+    if offer_of(draft, at, Trip { ..wanted, leaves }) is some(offer) { return offer }
+  }
+
+  none
 }
 
 // Tries every trip that anyone could board, in each direction where someone is let down, and keeps

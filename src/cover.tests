@@ -1,4 +1,5 @@
-import ./samples { express, small_day, stopping }
+import ./input { build_day }
+import ./samples { express, long_line_with, shuttle, small_day, stopping }
 
 test "a trip is timed to meet a train, or to pass a stop as its travelers get there" {
   day = small_day()
@@ -46,4 +47,15 @@ test "travelers who'd miss their last train get another bus, if one can make it"
   add_trips(edit draft)
   expect draft.duties[1] == List.filled(trips, express(514))
   expect draft.score.unserved == 20 - 20 * trips
+}
+
+test "a trip is held for a handover or a break, within the longest wait" {
+  (drivers, max_wait, trips) =
+    each((2, 45, shuttle([0, 0, 10])), (1, 45, shuttle([0, 0, 45])), (1, 44, shuttle([0, 0])))
+  var day = build_day(long_line_with([(480, 10), (670, 10)], [(575, 10), (765, 10)]))
+  day.buses[0].drivers = drivers
+  day.max_wait = max_wait
+  var draft = Draft(day)
+  add_trips(edit draft)
+  expect draft.duties == [trips]
 }

@@ -7,7 +7,7 @@ import ./input { build_day }
 import ./line { Direction, Service }
 import ./model
 import ./random_days { random_file, random_file_with_shifts }
-import ./samples { draft_with, express, plan_with, small_file, stopping }
+import ./samples { draft_with, express, plan_with, small_file, stopping, turning_up }
 import ./score { Score }
 import ./shift_model
 
@@ -78,13 +78,6 @@ test "with buses to spare, everyone whom a bus can reach in time is seated" (see
     // A bus that sets out at midnight can pass any stop, either way, by three o'clock.
     if ready_time(group.start, file.margin) >= 180 { expect plan.seating.left_waiting[at] == 0 }
   }
-}
-
-// Each pair is a minute, and how many turn up at the stop then.
-fn turning_up(from: Str, to: Str, counts: [(Int, Int)]) -> FlowEntry {
-  var flow = FlowEntry { from, to, rail_minutes: 10 }
-  for (minute, count) in counts { flow.at_stop[ClockTime { minute }] = count }
-  flow
 }
 
 // The sample's line, with both its buses kept at Aal.

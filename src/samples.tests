@@ -1,7 +1,8 @@
 // Days for the other tests to share.
 import json
+import ./clock { ClockTime }
 import ./day { Day, ShiftRules }
-import ./day_file { DayFile }
+import ./day_file { DayFile, FlowEntry }
 import ./draft { Draft, Duty }
 import ./input
 import ./line { Trip }
@@ -103,3 +104,19 @@ pub fn shuttle(pauses: [Int]) -> List<Trip> {
 }
 
 pub fn rules_of(day: Day) -> ShiftRules { day.shift_rules else panic("the day has shifts") }
+
+// Each pair is a minute, and how many turn up at the stop then.
+pub fn turning_up(from: Str, to: Str, counts: [(Int, Int)]) -> FlowEntry {
+  var flow = FlowEntry { from, to, rail_minutes: 10 }
+  for (minute, count) in counts { flow.at_stop[ClockTime { minute }] = count }
+  flow
+}
+
+// The long line, with travelers who turn up at each end.
+pub fn long_line_with(at_aal: [(Int, Int)], at_berg: [(Int, Int)]) -> DayFile {
+  travelers: List<FlowEntry> = [
+    turning_up("Aal", "Berg", at_aal),
+    turning_up("Berg", "Aal", at_berg),
+  ]
+  DayFile { ..long_line_file(), travelers }
+}

@@ -114,6 +114,12 @@ pub fn Shift.length(self) -> Int { @ends - @starts }
 
 pub fn Shift.driving(self) -> Int { @drives.sum(drive => drive.arrives - drive.leaves) }
 
+// The pauses that are just long enough to be of some use to a driver.
+pub fn useful_pauses(rules: ShiftRules) -> List<Int> {
+  second_part = rules.break_minutes - rules.first_part
+  [rules.handover, rules.first_part, second_part, rules.break_minutes].filter(pause => pause > 0)
+}
+
 fn turnaround_begins(day: Day, trip: Trip) -> Int { trip.leaves - day.turnaround }
 
 // The drive is made at once, unless the driver needs a break first.
