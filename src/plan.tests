@@ -1,13 +1,15 @@
 import json
 import ./clock { ClockTime }
 import ./connections { ready_time }
-import ./day_file { BusEntry, DayFile, FlowEntry }
+import ./day_file { BusEntry, DayFile, FlowEntry, ShiftsEntry }
 import ./draft { Duty }
 import ./input { build_day }
 import ./line { Direction, Service }
 import ./model
 import ./random_days { random_file, random_file_with_shifts }
-import ./samples { draft_with, express, plan_with, small_file, stopping, turning_up }
+import ./samples {
+  draft_with, express, long_line_with, plan_with, shuttle, small_file, stopping, turning_up,
+}
 import ./score { Score }
 import ./shift_model
 
@@ -73,6 +75,9 @@ test "buses that arrive in the same minute, or a minute apart, fill as in the mo
 test "with buses to spare, everyone whom a bus can reach in time is seated" (seed: u64) {
   var file = random_file(seed)
   file.buses.append(all_day_buses(60, "S0"))
+
+  // These limits leave room for any one trip, with the drives from and to the depot.
+  file.shifts = each(none, ShiftsEntry { max_spell: 170, max_shift: 300 })
   plan = plan_day(build_day(file))
   for at, group in plan.day.groups {
     // A bus that sets out at midnight can pass any stop, either way, by three o'clock.
@@ -125,6 +130,45 @@ test "with no stops between the ends, every bus is an express" {
   ]
   runs = plan_day(build_day(file)).seating.runs
   expect Set.of(runs.map(run => run.trip.service)).keys() == [Service.express]
+}
+
+// The trips that the long line's one bus is given.
+fn planned_duty(file: DayFile) -> List<Trip> { plan_day(build_day(file)).duties[0] }
+
+// Four groups of this size, who turn up just as this shuttle would leave.
+fn shuttle_file(pauses: [Int], count: Int) -> DayFile {
+  groups = shuttle(pauses).map(trip => (trip.leaves, count))
+  DayFile { ..long_line_with([groups[0], groups[2]], [groups[1], groups[3]]), search_tries: 5000 }
+}
+
+test "two trips are held for the two parts of a break, if travelers won't wait for a whole one" {
+  file = DayFile { ..shuttle_file([10, 10, 10], 10), max_wait: 25 }
+  expect planned_duty(file) == shuttle([15, 5, 30])
+}
+
+test "a trip is held for a break if that costs less than a change of driver" {
+  (count, pauses) = each((19, [0, 10, 45]), (21, [0, 10, 30]))
+  var file = shuttle_file([0, 10, 30], count)
+  file.buses[0].drivers = 2
+  file.shifts = ShiftsEntry { first_part: 45 }
+  expect planned_duty(file) == shuttle(pauses)
+}
+
+test "a shift's first trip is held, so that its last one fits" {
+  var file = DayFile { ..long_line_with([(480, 10)], [(945, 10)]), search_tries: 5000 }
+  expect planned_duty(file) == shuttle([350]).map(trip => Trip { ..trip, leaves: trip.leaves + 20 })
+}
+
+test "a lone driver takes two later groups in place of an early one that's larger than either" {
+  file = DayFile { ..long_line_with([(480, 30), (1200, 20)], [(1300, 20)]), search_tries: 5000 }
+  expect plan_day(build_day(file)).seating.left_waiting == [30, 0, 0]
+}
+
+test "another bus is sent if no driver of the first can go" {
+  var file = DayFile { ..shuttle_file([0, 0, 0], 10), max_wait: 0 }
+  file.buses.push(BusEntry { ..file.buses[0], name: "102" })
+  plan = plan_day(build_day(file))
+  expect plan.seating.left_waiting.sum() == 0 and plan.shifts.all(shifts => shifts.size == 1)
 }
 
 fn trips_at(leaves: Int) -> List<Trip> {
