@@ -4,10 +4,14 @@ from collections import Counter, namedtuple
 from itertools import dropwhile, takewhile, zip_longest
 
 DEFAULTS = {"margin": 2, "turnaround": 5, "dwell": 1}
+SHIFT_DEFAULTS = {
+    "max_spell": 270, "break_minutes": 45, "first_part": 15, "max_shift": 540, "handover": 10,
+}
 LATER_TABLES = ("Stopping buses also call at", "Extra journey time to", "Minutes more", "Warning:")
 
 # `calls` has the driver sheet's row for each stop.
 Trip = namedtuple("Trip", "bus service calls seats_taken")
+Hours = namedtuple("Hours", "start_place start end_place end")
 
 
 def minute(text):
@@ -61,14 +65,15 @@ def seats_taken(bus, calls):
     return f"{most} of {bus['seats']}"
 
 
-def follow_sheet(day, sheet):
+def hours_of(sheet):
+    line = re.search(r"Start at (.+) at (\S+), and end (?:there|at (.+)) at (\S+)\.", sheet)
+    return Hours(line[1], minute(line[2]), line[3] or line[1], minute(line[4]))
+
+
+def follow_sheet(day, bus, sheet):
     """Does what a driver sheet says, by the file's own numbers, and returns its trips."""
-    name, seats = re.match(r"DRIVER SHEET for bus (.+), (\d+) seats", sheet).groups()
-    [bus] = [bus for bus in day["buses"] if (bus["name"], bus["seats"]) == (name, int(seats))]
-    hours = re.search(r"Start at (.+) at (\S+), and end there at (\S+)\.", sheet)
-    place, start, end = hours.groups()
-    roads, now, trips = road_times(day), minute(start), []
-    assert place == bus["depot"] and now >= minute(bus["from"]), f"{bus} starts at {start}"
+    name, hours = bus["name"], hours_of(sheet)
+    roads, place, now, trips = road_times(day), hours.start_place, hours.start, []
     for drive in blocks(table(sheet, "Drive"), "Drive"):
         first = drive[0]
         assert first["Place"] == place and minute(first["Leave"]) >= now, f"{name} isn't at {first}"
@@ -82,9 +87,48 @@ def follow_sheet(day, sheet):
         for call in drive[1:-1]:
             assert minute(call["Leave"]) - minute(call["Arrive"]) == day["dwell"], call
         place, now = drive[-1]["Place"], minute(drive[-1]["Arrive"])
-    assert place == bus["depot"], f"{bus} ends at {place}"
-    assert now == minute(end) <= minute(bus["until"]), f"{bus} ends at {end}"
+    assert (place, now) == (hours.end_place, hours.end), f"{name} doesn't keep to {hours}"
     return trips
+
+
+def check_spells(day, rules, sheet):
+    """Works out a driver's breaks from the times in the sheet's table."""
+    now, spell, needed = None, 0, rules["break_minutes"]
+    for drive in blocks(table(sheet, "Drive"), "Drive"):
+        leaves = minute(drive[0]["Leave"])
+        turnaround = 0 if drive[0]["Drive"] == "Empty" else day["turnaround"]
+        pause = 0 if now is None else leaves - turnaround - now
+        if pause >= needed:
+            spell, needed = 0, rules["break_minutes"]
+        elif pause >= rules["first_part"]:
+            needed = rules["break_minutes"] - rules["first_part"]
+        now = minute(drive[-1]["Arrive"])
+        spell += now - leaves
+        assert spell <= rules["max_spell"], f"{spell} minutes without a break: {drive}"
+
+
+def check_shifts(day, bus, sheets):
+    rules = SHIFT_DEFAULTS | day["shifts"]
+    relief_at = rules.get("relief_at", [day["stops"][0]["name"], day["stops"][-1]["name"]])
+    for sheet in sheets:
+        check_spells(day, rules, sheet)
+        assert hours_of(sheet).end - hours_of(sheet).start <= rules["max_shift"], sheet
+    for before, after in zip(sheets, sheets[1:]):
+        old, new, first = hours_of(before), hours_of(after), table(after, "Drive")[0]
+        assert old.end_place == new.start_place in relief_at and old.end <= new.start, after
+        assert first["Drive"] != "Empty", after
+        assert minute(first["Leave"]) - new.start == rules["handover"] + day["turnaround"], after
+
+
+def follow_bus(day, bus, sheets):
+    """Follows one bus through all of its sheets, and returns its trips."""
+    first, last = hours_of(sheets[0]), hours_of(sheets[-1])
+    assert first.start_place == last.end_place == bus["depot"], f"{bus}: {first}, {last}"
+    assert minute(bus["from"]) <= first.start and last.end <= minute(bus["until"]), bus
+    assert len(sheets) <= bus.get("drivers", 1), f"{bus} has {len(sheets)} sheets"
+    if "shifts" in day:
+        check_shifts(day, bus, sheets)
+    return [trip for sheet in sheets for trip in follow_sheet(day, bus, sheet)]
 
 
 def assert_same(shown, driven):
@@ -148,8 +192,14 @@ def check_posters(day, posters, trips):
 
 def check_pages(day, output):
     day = DEFAULTS | day
-    sheets = pages_titled(output, "DRIVER SHEET")
-    trips = [trip for sheet in sheets for trip in follow_sheet(day, sheet)]
+    titles = {
+        f"DRIVER SHEET for bus {bus['name']}, {bus['seats']} seats": bus for bus in day["buses"]
+    }
+    assert all(sheet.startswith(tuple(titles)) for sheet in pages_titled(output, "DRIVER SHEET"))
+    trips = []
+    for title, bus in titles.items():
+        if sheets := pages_titled(output, title):
+            trips += follow_bus(day, bus, sheets)
     [summary] = pages_titled(output, "PLAN")
     check_summary(day, summary, trips)
     check_posters(day, pages_titled(output, "REPLACEMENT BUSES"), trips)
@@ -163,12 +213,11 @@ def measure(output):
     served = [
         int(flow["Travelers"]) - int(flow["Left waiting"]) - int(flow["Too late"]) for flow in flows
     ]
+    sheets = pages_titled(output, "DRIVER SHEET")
     return {
-        "buses": len(pages_titled(output, "DRIVER SHEET")),
-        "driving": sum(
-            int(re.search(r"(\d+) minutes on the road", sheet)[1])
-            for sheet in pages_titled(output, "DRIVER SHEET")
-        ),
+        "buses": len({sheet.partition(",")[0] for sheet in sheets}),
+        "shifts": len(sheets),
+        "driving": sum(int(re.search(r"(\d+) minutes on the road", sheet)[1]) for sheet in sheets),
         "left_waiting": int(re.search(r"(\d+) left waiting", output)[1]),
         "average_extra": sum(extra * count for extra, count in zip(averages, served)) / sum(served),
         "worst_flow_extra": max(averages),
