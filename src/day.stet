@@ -27,13 +27,15 @@ pub type Drivers = Int where it >= 1
 // shifts that it can have.
 pub data Bus { name: Text, seats: Seats, depot: Place, from: Int, until: Int, drivers: Drivers }
 
+type Length = Int where it >= 1
+
 // The limits on drivers' work, in minutes.
 pub data ShiftRules {
-  max_spell: Int,  // the most driving between breaks
-  break_minutes: Int,
-  first_part: Int,  // the shortest pause that can begin a break in two parts
-  max_shift: Int,
-  handover: Int,          // how long a new driver is at work before the first turnaround
+  max_spell: Length,  // the most driving between breaks
+  break_minutes: Length,
+  first_part: Length,  // the shortest pause that can begin a break in two parts
+  max_shift: Length,
+  handover: Minutes,      // how long a new driver is at work before the first turnaround
   relief_at: List<Stop>,  // where drivers may change
 }
 

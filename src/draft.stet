@@ -8,6 +8,7 @@ import ./roster { cut_into_shifts }
 import ./score { Score, duty_cost, relief_cost, score_travelers }
 import ./seating { Run, Seating, seat, times_run }
 import ./shift { Shift }
+import ./work_rules { is_staffed }
 
 // New trips for one bus, in place of all that it has.
 pub data Duty { bus: Size, trips: List<Trip> }
@@ -27,6 +28,8 @@ pub type Draft {
 }
   claim @duties.size == @day.buses.size
   claim every bus, trips in @duties { is_drivable(@day, @day.buses[bus], trips) }
+  claim @shifts.size == @duties.size
+  claim every bus, trips in @duties { is_staffed(@day, @day.buses[bus], trips, @shifts[bus]) }
   claim @ways.size == 2
   claim is_timetable_of(@duties, :outbound, @ways[0].timetable)
   claim is_timetable_of(@duties, :inbound, @ways[1].timetable)
@@ -157,6 +160,9 @@ fn is_same_for_travelers(day: Day, a: [Run], b: [Run]) -> Bool {
 
 // None if the bus's drivers can't work the duty. It's empty if the day has no rules for shifts.
 pub fn Draft.shifts_for(self, duty: Duty) -> List<Shift>? {
+  require duty.bus < @day.buses.size
+  claim if result is some(shifts) { is_staffed(@day, @day.buses[duty.bus], duty.trips, shifts) }
+
   rules = @day.shift_rules else return []
   cut_into_shifts(@day, rules, @day.buses[duty.bus], duty.trips)
 }
@@ -177,7 +183,12 @@ pub fn Draft.try_change(edit self, change: [Duty], limit: Score) -> Bool {
   if not change.all(duty => can_drive(@day, @day.buses[duty.bus], duty.trips)) { return false }
 
   var fleet_cost = @fleet_cost, new_shifts = List<List<Shift>>()
-  for duty in change {
+  for done, duty in change {
+    invariant new_shifts.size == done and every at, shifts in new_shifts {
+      change[at].bus < @day.buses.size
+        and is_staffed(@day, @day.buses[change[at].bus], change[at].trips, shifts)
+    }
+
     shifts = @shifts_for(duty) else return false
     fleet_cost += @extra_cost(duty, shifts)
     new_shifts.push(shifts)
@@ -189,6 +200,14 @@ pub fn Draft.try_change(edit self, change: [Duty], limit: Score) -> Bool {
   if score >= limit { return false }
 
   for at, duty in change {
+    invariant @shifts.size == @duties.size == @day.buses.size
+    invariant every changed in change[..at] { @duties[changed.bus] == changed.trips }
+    invariant every bus, trips in @duties {
+      if change[..at].all(changed => changed.bus != bus) { trips == (old @duties)[bus] }
+    }
+
+    invariant every bus, trips in @duties { is_staffed(@day, @day.buses[bus], trips, @shifts[bus]) }
+
     @duties[duty.bus] = duty.trips
     @shifts[duty.bus] = new_shifts[at]
   }

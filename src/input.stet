@@ -4,8 +4,8 @@ import ./clock { ClockTime, DayClock }
 import ./day { Bus, Day, Flow, Group, Onward, ShiftRules, Train }
 import ./day_file { BusEntry, DayFile, FlowEntry, ShiftsEntry, StopEntry }
 import ./input_rules {
-  are_roads_of, both_ways, expected_in, headcount, is_arrival_in, is_bus_of, is_departure_in,
-  is_group_of,
+  are_roads_of, are_shift_rules_of, both_ways, expected_in, headcount, is_arrival_in, is_bus_of,
+  is_departure_in, is_group_of,
 }
 import ./line { Line, Stop, Stops }
 import ./roads { Place, Road, Roads, has_no_repeats }
@@ -32,6 +32,10 @@ pub fn build_day(file: DayFile) -> Day {
   claim if succeeds { result.line.stops == file.stops.map(stop => stop.name) }
   claim if succeeds { result.line.stops.is_prefix_of(result.line.roads.names) }
   claim if succeeds { are_roads_of(file, result.line.roads) }
+  claim if succeeds {
+    are_shift_rules_of(file, result.line.stops, result.shift_rules)
+  }
+
   claim if succeeds {
     result.buses.size == file.buses.size and every at, bus in result.buses {
       is_bus_of(file.buses[at], result.clock, result.line.roads, bus)
@@ -166,6 +170,8 @@ fn build_bus(entry: BusEntry, clock: DayClock, roads: Roads) -> Bus {
 }
 
 fn build_shift_rules(file: DayFile, stops: Stops) -> ShiftRules? {
+  claim if succeeds { are_shift_rules_of(file, stops, result) }
+
   entry = file.shifts else {
     bus = try file.buses.first_where(each => each.drivers is not none)
     fail bad("bus {bus.name} has drivers, but the file has no shifts")

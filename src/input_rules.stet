@@ -1,6 +1,6 @@
 // What it means for a day to have its file's numbers. Only the claims in input.stet use these.
 import ./clock { DayClock }
-import ./day { Bus, Day, Group, Train }
+import ./day { Bus, Day, Group, ShiftRules, Train }
 import ./day_file { BusEntry, DayFile, FlowEntry, RoadEntry }
 import ./roads { Place, Road, Roads }
 
@@ -25,6 +25,24 @@ pub spec fn is_bus_of(entry: BusEntry, clock: DayClock, roads: Roads, bus: Bus) 
     and roads.names.get(bus.depot) == entry.depot
     and clock.reading(bus.from) == entry.from
     and clock.reading(bus.until) == entry.until
+    and bus.drivers == (entry.drivers else 1)
+}
+
+// The day has rules for shifts just if the file does, with its limits and its relief stops.
+pub spec fn are_shift_rules_of(file: DayFile, stops: [Text], found: ShiftRules?) -> Bool {
+  entry = file.shifts else return found is none
+  rules = found else return false
+  rules.max_spell == entry.max_spell
+    and rules.break_minutes == entry.break_minutes
+    and rules.first_part == entry.first_part
+    and rules.max_shift == entry.max_shift
+    and rules.handover == entry.handover
+    and every stop in rules.relief_at {
+      (stop == 0 or stop == stops.size - 1)
+        and if entry.relief_at is some(names) {
+          any name in names { stops.get(stop) == name }
+        }
+    }
 }
 
 // The file lists the train at its station, with this time and platform, and that platform's walk.

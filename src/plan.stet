@@ -7,6 +7,7 @@ import ./line { Trip }
 import ./search
 import ./seating { Run, Seating, counts_everyone, is_within_capacity, suits, times_run }
 import ./shift { Shift }
+import ./work_rules { is_staffed }
 
 pub type Plan {
   pub readonly day: Day,
@@ -17,6 +18,9 @@ pub type Plan {
   // Each bus can reach its next trip before that trip leaves.
   claim @duties.size == @day.buses.size
   claim every bus, trips in @duties { is_drivable(@day, @day.buses[bus], trips) }
+  // With rules for shifts, each bus's drivers keep them, and between them drive each trip once.
+  claim @shifts.size == @duties.size
+  claim every bus, trips in @duties { is_staffed(@day, @day.buses[bus], trips, @shifts[bus]) }
   // Travelers are seated on just the trips in the duties, so no trip's seats are given out twice.
   claim every bus, trips in @duties {
     every trip: Trip { times_run(@seating.runs, bus, trip) == trips.count_of(trip) }

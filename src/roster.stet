@@ -2,14 +2,32 @@
 import ./day { Bus, Day, ShiftRules }
 import ./line { Trip }
 import ./shift { Shift, lay_out }
+import ./work_rules { is_roster, is_workable, takes_over, trips_in }
 
 // The fewest shifts that keep the rules, or none if the bus's drivers can't work these trips. Among
 // those, the longest shift is shortest, then the first change is earliest, and so on.
 pub fn cut_into_shifts(day: Day, rules: ShiftRules, bus: Bus, trips: [Trip]) -> List<Shift>? {
-  spans = try best_cut(possible_spans(day, rules, bus, trips), trips.size)
-  spans.map(span => {
-    lay_out(day, rules, bus, trips, span.first, span.end) else panic("a driver can work this span")
-  })
+  claim if result is some(shifts) { is_roster(day, rules, bus, trips, shifts) }
+
+  ends = try best_cut(possible_spans(day, rules, bus, trips), trips.size)
+  var shifts = List<Shift>(), first = 0
+  for end in ends {
+    invariant 0 <= first <= trips.size and (first == 0) == shifts.is_empty()
+    invariant shifts.flat_map(shift => trips_in(shift.drives)) == trips[..first]
+    invariant every shift in shifts { is_workable(day, rules, shift) }
+    invariant every at in 1..shifts.size { takes_over(day, rules, shifts[at - 1], shifts[at]) }
+    invariant if shifts.first() is some(shift) { shift.can_start_at(day, rules, bus, trips, 0) }
+    invariant if shifts.last() is some(shift) { shift.can_stop_at(day, rules, bus, trips, first) }
+
+    shifts.push(lay_out(day, rules, bus, trips, first, end) else panic("a driver can work a span"))
+    first = end
+  }
+
+  if first != trips.size or shifts.size > bus.drivers {
+    panic("the best cut has every trip, and needs no more drivers than there are")
+  }
+
+  shifts
 }
 
 // The trips from number `first` up to `end`, which one driver can work in a shift of this length.
@@ -45,7 +63,8 @@ fn fit_from(span: Span, best_from: [Fit?]) -> Fit? {
   Fit { shifts: rest.shifts + 1, longest: max(rest.longest, span.length) }
 }
 
-fn best_cut(spans: [Span], trip_count: Size) -> List<Span>? {
+// The `end` of each span in the best cut.
+fn best_cut(spans: [Span], trip_count: Size) -> List<Size>? {
   var best_from: List<Fit?> = List.filled(trip_count + 1, none)
   best_from[trip_count] = Fit { shifts: 0, longest: 0 }
   for span in reverse spans {
@@ -56,13 +75,13 @@ fn best_cut(spans: [Span], trip_count: Size) -> List<Span>? {
   // The later shifts only have to be as short as the whole duty's longest, and not as short as they
   // could be, which may let a change come earlier.
   best = try best_from[0]
-  var cut = List<Span>(), first = 0
+  var cut = List<Size>(), first = 0
   for span in spans {
     fit = fit_from(span, best_from) else continue
     if span.first == first
         and cut.size + fit.shifts == best.shifts
         and fit.longest <= best.longest {
-      cut.push(span)
+      cut.push(span.end)
       first = span.end
     }
   }

@@ -2,6 +2,7 @@
 import ./day { Bus, Day, ShiftRules }
 import ./line { Trip }
 import ./roads { Place }
+import ./work_rules { can_make, is_unbroken, is_workable, longest_spell_in, spell_after, trips_in }
 
 // `trip` is none for an empty drive.
 pub data Drive { trip: Trip?, from: Place, to: Place, leaves: Int, arrives: Int }
@@ -23,6 +24,43 @@ pub type Shift {
   has_first_part: Bool = false,
 }
 
+// The drives join up, and the counts that are kept beside them are right.
+spec fn Shift.is_sound(self, day: Day, rules: ShiftRules) -> Bool {
+  is_unbroken(day, self)
+    and @spell == spell_after(day, rules, @drives).driven
+    and @has_first_part == spell_after(day, rules, @drives).has_first_part
+    and @longest_spell == longest_spell_in(day, rules, @drives)
+}
+
+// The shift starts at the depot, or with the handover for trip number `first`.
+pub spec fn Shift.can_start_at(
+  self,
+  day: Day,
+  rules: ShiftRules,
+  bus: Bus,
+  trips: [Trip],
+  first: Int,
+) -> Bool {
+  if first == 0 { return @from == bus.depot and @starts >= bus.from }
+  trip = trips.get(first) else return false
+  @drives.first()?.trip == trip and @starts == trip.leaves - day.turnaround - rules.handover
+}
+
+// The shift ends at the depot, or at a relief stop in time to hand trip number `end` over.
+pub spec fn Shift.can_stop_at(
+  self,
+  day: Day,
+  rules: ShiftRules,
+  bus: Bus,
+  trips: [Trip],
+  end: Int,
+) -> Bool {
+  next = trips.get(end) else return @to == bus.depot and @ends <= bus.until
+  @to == day.line.first_stop(next)
+    and rules.relief_at.has(@to)
+    and @ends <= next.leaves - day.turnaround - rules.handover
+}
+
 // The shift that drives trips[first..end] of a bus's duty, if a driver may.
 pub fn lay_out(
   day: Day,
@@ -33,9 +71,27 @@ pub fn lay_out(
   end: Size,
 ) -> Shift? {
   require first < end <= trips.size
+  claim if result is some(shift) {
+    is_workable(day, rules, shift)
+      and trips_in(shift.drives) == trips[first..end]
+      and shift.can_start_at(day, rules, bus, trips, first)
+      and shift.can_stop_at(day, rules, bus, trips, end)
+  }
 
   var shift = try Shift.begin(day, rules, bus, trips, first)
+  spec begun = shift
   for at in first..end {
+    invariant shift.is_sound(day, rules) and trips_in(shift.drives) == trips[first..at]
+    invariant shift.from == begun.from and shift.starts == begun.starts
+    invariant shift.to
+      == if trips.get(at) is some(next) { day.line.first_stop(next) } else { bus.depot }
+    invariant if at > first { is_workable(day, rules, shift) }
+    invariant if first > 0 {
+      shift.drives.first()?.trip == if at > first { trips[first] } else { none }
+    }
+
+    invariant if first > 0 and at == first { shift.drives.is_empty() }
+
     if not shift.add_trip(day, rules, bus, trips, at) { return none }
   }
 
@@ -79,13 +135,21 @@ pub fn Shift.add_trip(
   trips: [Trip],
   at: Size,
 ) -> Bool {
-  trip = trips[at]
-  due = turnaround_begins(day, trip)
-  if @ends > due { return false }
+  claim if result
+      and (old self).is_sound(day, rules)
+      and old @to == day.line.first_stop(trips[at]) {
+    @is_sound(day, rules) and is_workable(day, rules, self)
+  }
 
-  // The handover is nobody's break.
-  if not @drives.is_empty() { @pause_until(rules, due) }
-  @drive(Drive {
+  claim if result {
+    trips_in(@drives) == trips_in(old @drives) + [trips[at]]
+      and (old @drives).is_prefix_of(@drives)
+      and @drives.get((old @drives).size)?.trip == trips[at]
+  }
+
+  trip = trips[at]
+  if @ends > turnaround_begins(day, trip) { return false }
+  @drive(day, rules, Drive {
     trip,
     from: @to,
     to: day.line.terminus(trip.direction),
@@ -126,11 +190,24 @@ fn turnaround_begins(day: Day, trip: Trip) -> Int { trip.leaves - day.turnaround
 fn Shift.drive_empty(edit self, day: Day, rules: ShiftRules, to: Place) {
   if to == @to { return }
   minutes = day.line.roads.minutes(@to, to)
-  if @spell + minutes > rules.max_spell { @pause_until(rules, @ends + @break_needs(rules)) }
-  @drive(Drive { trip: none, from: @to, to, leaves: @ends, arrives: @ends + minutes })
+  leaves = if @spell + minutes > rules.max_spell { @ends + @break_needs(rules) } else { @ends }
+  @drive(day, rules, Drive { trip: none, from: @to, to, leaves, arrives: leaves + minutes })
 }
 
-fn Shift.drive(edit self, drive: Drive) {
+// Pauses until the drive or its turnaround, and then makes it.
+fn Shift.drive(edit self, day: Day, rules: ShiftRules, drive: Drive) {
+  claim if (old self).is_sound(day, rules) and can_make(day, old @to, old @ends, drive) {
+    @is_sound(day, rules)
+  }
+
+  claim @drives == old @drives + [drive] and @from == old @from and @starts == old @starts
+  claim @to == drive.to and @ends == drive.arrives
+
+  // A handover is nobody's break.
+  if not @drives.is_empty() {
+    @pause_until(rules, drive.trip.map(trip => turnaround_begins(day, trip)) else drive.leaves)
+  }
+
   @drives.push(drive)
   @to = drive.to
   @ends = drive.arrives
@@ -152,5 +229,4 @@ fn Shift.pause_until(edit self, rules: ShiftRules, until: Int) {
   }
 
   if completes_break { @spell = 0 }
-  @ends = until
 }
