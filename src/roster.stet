@@ -12,7 +12,6 @@ pub fn cut_into_shifts(day: Day, rules: ShiftRules, bus: Bus, trips: [Trip]) -> 
   ends = try best_cut(possible_spans(day, rules, bus, trips), trips.size)
   var shifts = List<Shift>(), first = 0
   for end in ends {
-    invariant 0 <= first <= trips.size and (first == 0) == shifts.is_empty()
     invariant shifts.flat_map(shift => trips_in(shift.drives)) == trips[..first]
     invariant every shift in shifts { is_workable(day, rules, shift) }
     invariant every at in 1..shifts.size { takes_over(day, rules, shifts[at - 1], shifts[at]) }

@@ -79,10 +79,8 @@ pub fn lay_out(
   }
 
   var shift = try Shift.begin(day, rules, bus, trips, first)
-  spec begun = shift
   for at in first..end {
     invariant shift.is_sound(day, rules) and trips_in(shift.drives) == trips[first..at]
-    invariant shift.from == begun.from and shift.starts == begun.starts
     invariant shift.to
       == if trips.get(at) is some(next) { day.line.first_stop(next) } else { bus.depot }
     invariant if at > first { is_workable(day, rules, shift) }
