@@ -6,6 +6,9 @@
   the drive from its depot, is longer than `max_spell`.
 - **May drivers change before an empty drive?** Here they may not, even at a `relief_at` stop, since
   a change is made in the pause before a trip. So the last trip's driver takes the bus home.
+- **May a trip run for nobody, so that drivers can change or pause before it?** Here it may, in
+  place of an empty drive, if the search comes across one that seats more travelers or costs less.
+  It's on the posters like any other trip.
 
 ## Rules that must always hold
 1. A connection is advertised only if it allows the full walking time and margin.
@@ -25,6 +28,7 @@
 - Every trip runs from one end to the other. An express calls nowhere between, and a stopping bus
   calls everywhere. If there are no stops between the ends, every bus is an express.
 - Buses are planned only for expected travelers, so a train that brings none gets no bus of its own.
+  With `shifts`, a trip with nobody on it may run if the drivers' limits call for it.
 - Travelers board in the order in which they're ready, and among equals the shorter journey first.
   Any tie that's left goes by their order in the file's `travelers`, with `off_trains` before
   `at_stop`. A group may be split between buses. Nobody stands.
