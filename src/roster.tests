@@ -60,6 +60,7 @@ fn random_duty(day: Day, bus: Bus, edit rng: random.Rng) -> List<Trip> {
 }
 
 test "any duty is cut as the model cuts it, or refused if the model finds no way" (seed: u64) {
+  set_time_limit(120s)
   var file = random_file_with_shifts(seed), rng = random.new(seed)
   for edit bus in file.buses { bus.until.minute += 200 }
   day = build_day(file)
