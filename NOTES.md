@@ -1,14 +1,7 @@
 # Notes
 
 ## Open questions
-- **May a bus leave its depot early, for a break before its first trip?** Here it may not: "as late
-  as possible" means just in time for the turnaround. So a bus can't begin with a trip that, with
-  the drive from its depot, is longer than `max_spell`.
-- **May drivers change before an empty drive?** Here they may not, even at a `relief_at` stop, since
-  a change is made in the pause before a trip. So the last trip's driver takes the bus home.
-- **May a trip run for nobody, so that drivers can change or pause before it?** Here it may, in
-  place of an empty drive, if the search comes across one that seats more travelers or costs less.
-  It's on the posters like any other trip.
+None.
 
 ## Rules that must always hold
 1. A connection is advertised only if it allows the full walking time and margin.
@@ -23,12 +16,16 @@
    `max_shift`, and no bus needs more drivers than it has. These limits outrank travelers.
 8. Every trip and empty drive is on exactly one sheet.
 9. Breaks and handovers never make a bus late for its next trip or its depot.
+10. With `shifts`, each bus that's used is signed on once by its first driver and signed off once by
+    its last, for the full minutes.
+11. A shift starts and ends at the same times on its sheet and on the SHIFTS page.
 
 ## Other rules
 - Every trip runs from one end to the other. An express calls nowhere between, and a stopping bus
   calls everywhere. If there are no stops between the ends, every bus is an express.
 - Buses are planned only for expected travelers, so a train that brings none gets no bus of its own.
-  With `shifts`, a trip with nobody on it may run if the drivers' limits call for it.
+  With `shifts`, a trip may run for nobody in place of an empty drive, so that drivers can change or
+  pause before it, if that seats more travelers or costs less. It's on the posters like any other.
 - Travelers board in the order in which they're ready, and among equals the shorter journey first.
   Any tie that's left goes by their order in the file's `travelers`, with `off_trains` before
   `at_stop`. A group may be split between buses. Nobody stands.
@@ -59,15 +56,26 @@ With `shifts`:
   at least `break_minutes` completes a break. So does one of at least `first_part`, followed in the
   same spell by one of at least `break_minutes` less `first_part`. A spell has only one first part,
   the earliest. If `first_part` isn't below `break_minutes`, no break is split.
-- A bus leaves its depot as late as possible. It makes each later empty drive at once, unless that
-  would take the spell past `max_spell`. Then the driver first pauses just long enough to complete a
-  break.
+- A bus leaves its depot as late as possible, and never early for a break before its first trip. It
+  makes each later empty drive at once, unless that would take the spell past `max_spell`. Then the
+  driver first pauses just long enough to complete a break.
+- A bus's first shift starts `sign_on` minutes before it leaves its depot, or before the turnaround
+  if its first trip starts there. Its last shift ends `sign_off` minutes after it's back. Nothing is
+  added at a change of driver, even at the depot.
+- Signing on and off is part of the shift, so it counts toward `max_shift` and in choosing the cut.
+  It isn't driving, costs nothing in the score, and is never a break or part of one. It may fall
+  outside the bus's `from` and `until`.
+- Signing on and off takes its full minutes even if the clocks change meanwhile, also in a night
+  before or after the file's own times.
 - Drivers change only between trips, at a `relief_at` stop, in a pause of at least `handover` before
   a trip. The old shift ends as that pause begins, and the new one starts `handover` minutes before
-  it ends. That pause is nobody's break. With an empty `relief_at`, drivers never change.
+  it ends. That pause is nobody's break. Drivers never change before an empty drive, so the last
+  trip's driver takes the bus home. With an empty `relief_at`, they never change at all.
 - A duty is cut into the fewest shifts. Among those cuts, the longest shift is shortest, then the
   first change is earliest, then the second, and so on.
 - The planner holds a trip, changes driver or sends another bus before it leaves anyone waiting.
   Each change of driver costs as much as 60 minutes of driving.
 - A sheet lists each pause that completes a break or counts as a first part, at its full length. It
   says `Part break` for one that's shorter than `break_minutes`.
+- A sheet lists signing on before its breaks and signing off after them, unless the minutes are 0.
+  Its table has no row for either, and its first Arrive is the bus's own time.
