@@ -41,7 +41,8 @@ fn hours_and_minutes(minutes: Int) -> Text {
   "{(minutes / 60).zero_pad(2)}:{(minutes % 60).zero_pad(2)}"
 }
 
-// Whether the clocks move by an hour during the service day, and how long after it began.
+// Whether the clocks move by an hour, and how long after the service day began. Drivers may sign on
+// a day before its 48 hours and sign off a day after them, so a change on those days counts too.
 pub type DayClock = steady | forward(Int) | back(Int)
 
 const dutch_zone = "CET-1CEST,M3.5.0,M10.5.0/3"
@@ -49,20 +50,29 @@ const dutch_zone = "CET-1CEST,M3.5.0,M10.5.0/3"
 pub fn DayClock.new(date: Date) -> DayClock {
   dutch = zone.parse_posix(dutch_zone) else panic("that's a time zone")
   midnight = dutch.start_of_day(date)
-  change = dutch.next_change(midnight) else return :steady
+  change = dutch.next_change(midnight - 24h) else return :steady
   minute = (change - midnight).seconds() / 60
-  if minute >= 2 * minutes_per_day { return :steady }
+  if minute >= 3 * minutes_per_day { return :steady }
   if dutch.offset_at(change).dst { :forward(minute) } else { :back(minute) }
 }
 
 // What the clocks show this long after the day's first midnight.
 pub fn DayClock.reading(self, minute: Int) -> ClockTime {
+  season: Season? = match self {
+    :back(at) if at - 60 <= minute < at => :summer
+    :back(at) if at <= minute < at + 60 => :winter
+    else => none
+  }
+
+  ClockTime { minute: minute + @moved_by(minute) - @moved_by(0), season }
+}
+
+// How far the clocks have been moved by this time.
+fn DayClock.moved_by(self, minute: Int) -> Int {
   match self {
-    :forward(at) if minute >= at => ClockTime { minute: minute + 60 }
-    :back(at) if minute >= at + 60 => ClockTime { minute: minute - 60 }
-    :back(at) if minute >= at => ClockTime { minute: minute - 60, season: :winter }
-    :back(at) if minute >= at - 60 => ClockTime { minute, season: :summer }
-    else => ClockTime { minute }
+    :forward(at) if minute >= at => 60
+    :back(at) if minute >= at => -60
+    else => 0
   }
 }
 
@@ -77,13 +87,15 @@ pub fn DayClock.minute_of(self, time: ClockTime) -> Int? {
   none
 }
 
-// Shows a time as a station clock does, with +1 if it's after midnight.
+// Shows a time as a station clock does, with +1 if it's on the next day and -1 on the day before.
 pub fn DayClock.show(self, minute: Int) -> Text {
-  require minute >= 0
-
   time = @reading(minute)
-  var text = hours_and_minutes(time.minute % minutes_per_day)
-  if time.minute >= minutes_per_day { text.add("+{time.minute / minutes_per_day}") }
+  days = time.minute.floor_div(minutes_per_day)
+  var text = hours_and_minutes(time.minute.floor_mod(minutes_per_day))
+  if days != 0 {
+    text.add(if days > 0 { "+{days}" } else { "{days}" })
+  }
+
   if time.season is some(season) { text.add(" ({season.name} time)") }
   text
 }

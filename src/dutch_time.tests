@@ -21,19 +21,21 @@ pub fn as_in_file(date: Date, elapsed: Int) -> Text {
 
 pub fn as_printed(date: Date, elapsed: Int) -> Text {
   (minute, season) = on_the_clock(date, elapsed)
-  next_day = if minute >= 1440 { "+1" } else { "" }
-  digits(minute % 1440) + next_day + (season.map(name => " ({name} time)") else "")
+  days = minute.floor_div(1440)
+  digits(minute - days * 1440)
+    + ["-2", "-1", "", "+1", "+2", "+3"][days + 2]
+    + (season.map(name => " ({name} time)") else "")
 }
 
 fn digits(minute: Int) -> Text { "{(minute / 60).zero_pad(2)}:{(minute % 60).zero_pad(2)}" }
 
-// Rewrites each time, such as 08:15 or 00:15+1, that stands between two separators.
+// Rewrites each time, such as 08:15, 00:15+1 or 23:50-1, that stands between two separators.
 pub fn rewrite_times(text: Str, separator: Str, rewrite: fn(Int) -> Text) -> Text {
   text.split_text(separator)
     .map(piece => {
       bare = piece.trim_suffix(",").trim_suffix(".")
       if bare.size < 5 or bare[2] != ':' { return Text(piece) }
-      hours = number(bare[..2]) + if bare.ends_with("+1") { 24 } else { 0 }
+      hours = number(bare[..2]) + if bare.size > 5 { 24 * number(bare[5..]) } else { 0 }
       rewrite(hours * 60 + number(bare[3..5])) + piece[bare.size..]
     })
     .join(separator)
