@@ -235,9 +235,9 @@ fn sheet_intro(file: DayFile, shift: ModelShift, trips: Int) -> Text {
   lines
 }
 
-// The rows have to take the driver from the shift's start to its end, with all of its driving.
+// The rows have to take the driver from signing on to signing off, with all of the shift's driving.
 fn follow_shift(file: DayFile, shift: ModelShift, drives: [Drive]) {
-  var place = shift.from, now = shift.starts, driven = 0
+  var place = shift.from, now = shift.starts + shift.sign_on, driven = 0
   for drive in drives {
     first = drive.rows[0]
     last = drive.rows[drive.rows.size - 1]
@@ -255,7 +255,7 @@ fn follow_shift(file: DayFile, shift: ModelShift, drives: [Drive]) {
     driven += now - leaves
   }
 
-  expect (place, now, driven) == (shift.to, shift.ends, shift.driving)
+  expect (place, now, driven) == (shift.to, shift.ends - shift.sign_off, shift.driving)
 }
 
 test "each of the model's shifts has a sheet, and each trip is on just one" (seed: u64) {

@@ -37,6 +37,8 @@ pub data ShiftRules {
   max_shift: Length,
   handover: Minutes,      // how long a new driver is at work before the first turnaround
   relief_at: List<Stop>,  // where drivers may change
+  sign_on: Minutes,       // a bus's first driver's work before it leaves its depot
+  sign_off: Minutes,      // its last driver's work once it's back
 }
 
 // The trains that travelers can go on by after the bus, in order of time.

@@ -70,4 +70,6 @@ pub data ShiftsEntry {
   max_shift: WorkMinutes = 540,
   handover: Minutes = 10,
   relief_at: List<Name>? = none,  // both ends, if it's left out
+  sign_on: Minutes = 0,
+  sign_off: Minutes = 0,
 }

@@ -28,7 +28,7 @@ pub fn driver_pages(plan: Plan) -> List<Text> {
 
 // `runs` are those of the shift's bus.
 fn driver_sheet(day: Day, title: Str, shift: Shift, runs: [Run]) -> Text {
-  var rows = List<List<Text>>(), now = shift.starts
+  var rows = List<List<Text>>(), now = shift.bus_starts()
   for drive in shift.drives {
     if drive.trip is some(trip) {
       run = runs.first_where(each => each.trip == trip) else panic("every trip has its run")

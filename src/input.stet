@@ -186,6 +186,8 @@ fn build_shift_rules(file: DayFile, stops: Stops) -> ShiftRules? {
     max_shift: entry.max_shift,
     handover: entry.handover,
     relief_at,
+    sign_on: entry.sign_on,
+    sign_off: entry.sign_off,
   }
 }
 

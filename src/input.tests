@@ -103,6 +103,8 @@ test "shifts are planned only if the file asks, and each of their fields has a d
     max_shift: 540,
     handover: 10,
     relief_at: [0, 2],
+    sign_on: 0,
+    sign_off: 0,
   }
 }
 
@@ -122,6 +124,17 @@ test "a shift's lengths are 1 to 1,440 minutes, and only the handover may be 0" 
     expect answer == "accepted"
   } else {
     expect answer.starts_with("\"shifts.{field}\": must be ")
+  }
+}
+
+test "signing on and off take 0 to 1,440 whole minutes, and anything else is refused by name" {
+  field = each("sign_on", "sign_off")
+  value = each("0", "1440", "-1", "1441", "7.5", `"15"`, "true", "null", "[15]", "1e30")
+  answer = refusal_of(small_file_with_shifts("\"{field}\": {value}"))
+  if value == "0" or value == "1440" {
+    expect answer == "accepted"
+  } else {
+    expect answer.starts_with("\"shifts.{field}")
   }
 }
 

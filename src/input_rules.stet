@@ -37,6 +37,8 @@ pub spec fn are_shift_rules_of(file: DayFile, stops: [Text], found: ShiftRules?)
     and rules.first_part == entry.first_part
     and rules.max_shift == entry.max_shift
     and rules.handover == entry.handover
+    and rules.sign_on == entry.sign_on
+    and rules.sign_off == entry.sign_off
     and every stop in rules.relief_at {
       (stop == 0 or stop == stops.size - 1)
         and if entry.relief_at is some(names) {

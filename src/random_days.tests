@@ -50,6 +50,8 @@ pub fn random_file_with_shifts(seed: u64) -> DayFile {
     if rng.chance(0.7) { bus.drivers = rng.between(1, 4) }
   }
 
+  if rng.chance(0.5) { shifts.sign_on = rng.between(1, 4) * 5 }
+  if rng.chance(0.5) { shifts.sign_off = rng.between(1, 4) * 5 }
   DayFile { ..file, shifts }
 }
 

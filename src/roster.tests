@@ -1,4 +1,5 @@
 import random
+import ./day_file { ShiftsEntry }
 import ./duties { earliest_after }
 import ./input { build_day }
 import ./line { Direction }
@@ -32,6 +33,17 @@ test "a change comes as early as it can without making the longest shift longer"
   expect trips_per_shift(3, [0, 1], shuttle([45, 9, 0, 300, 10, 10, 0])) == [4, 1, 3]
 }
 
+test "signing on and off can call for another driver, and moves the change to even the shifts" {
+  (sign_on, sign_off, expected) =
+    each((85, 0, [4]), (43, 43, [2, 2]), (200, 0, [1, 3]), (0, 200, [3, 1]))
+  var file = long_line_file()
+  file.shifts = ShiftsEntry { sign_on, sign_off }
+  file.buses[0].drivers = 2
+  day = build_day(file)
+  cut = cut_into_shifts(day, rules_of(day), day.buses[0], shuttle([15, 30, 30]))
+  expect cut.map(shifts => shifts.map(shift => Int(shift.drives.size))) == expected
+}
+
 fn as_in_model(day: Day, shift: Shift) -> ModelShift {
   names = day.line.roads.names
   ModelShift {
@@ -42,6 +54,8 @@ fn as_in_model(day: Day, shift: Shift) -> ModelShift {
     driving: shift.driving(),
     longest_spell: shift.longest_spell,
     rests: shift.rests.map(rest => (names[rest.place], rest.from, rest.until)),
+    sign_on: shift.sign_on,
+    sign_off: shift.sign_off,
   }
 }
 

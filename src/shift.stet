@@ -11,12 +11,15 @@ pub data Drive { trip: Trip?, from: Place, to: Place, leaves: Int, arrives: Int 
 pub data Rest { place: Place, from: Int, until: Int }
 
 // A shift is laid out a trip at a time. `to`, `ends` and the last two fields say how it stands
-// after its latest drive.
+// after its latest drive. `starts` and `ends` are the driver's times, so they include the minutes
+// of `sign_on` and `sign_off`.
 pub type Shift {
   pub readonly from: Place,
   pub readonly starts: Int,
   pub readonly to: Place,
   pub readonly ends: Int,
+  pub readonly sign_on: Int,       // 0 unless it's the bus's first shift
+  pub readonly sign_off: Int = 0,  // 0 unless it's the bus's last
   pub readonly drives: List<Drive> = [],
   pub readonly rests: List<Rest> = [],
   pub readonly longest_spell: Int = 0,
@@ -103,6 +106,8 @@ const no_limits = ShiftRules {
   max_shift: Int.max_value(),
   handover: 0,
   relief_at: [],
+  sign_on: 0,
+  sign_off: 0,
 }
 
 // A whole duty as one shift with no breaks, for a day that has no rules for shifts.
@@ -116,15 +121,16 @@ pub fn Shift.begin(day: Day, rules: ShiftRules, bus: Bus, trips: [Trip], first: 
   origin = day.line.origin(trips[first].direction)
   from = if first == 0 { bus.depot } else { origin }
   lead = if first == 0 { day.line.roads.minutes(from, origin) } else { rules.handover }
-  starts = turnaround_begins(day, trips[first]) - lead
-  if starts < bus.from { return none }
-  var shift = Shift { from, starts, to: from, ends: starts }
+  bus_starts = turnaround_begins(day, trips[first]) - lead
+  if bus_starts < bus.from { return none }
+  sign_on = if first == 0 { rules.sign_on } else { 0 }
+  var shift = Shift { from, starts: bus_starts - sign_on, to: from, ends: bus_starts, sign_on }
   shift.drive_empty(day, rules, origin)
   shift
 }
 
-// Drives trip number `at`, and then on to the next trip's first stop or to the depot. Returns false
-// if that breaks a rule, which no later trip can mend.
+// Drives trip number `at`, and then on to the next trip's first stop or to the depot to sign off.
+// Returns false if that breaks a rule, which no later trip can mend.
 pub fn Shift.add_trip(
   edit self,
   day: Day,
@@ -155,24 +161,30 @@ pub fn Shift.add_trip(
     arrives: day.line.finish(trip),
   })
 
-  next_place = if trips.get(at + 1) is some(next) {
-    day.line.origin(next.direction)
+  if trips.get(at + 1) is some(next) {
+    @drive_empty(day, rules, day.line.origin(next.direction))
   } else {
-    bus.depot
+    @drive_empty(day, rules, bus.depot)
+    @sign_off = rules.sign_off
+    @ends += rules.sign_off
   }
 
-  @drive_empty(day, rules, next_place)
   @longest_spell <= rules.max_spell and @length() <= rules.max_shift
 }
 
 // Whether a new driver can take over for the bus's next trip, or if there's none, whether the bus
 // is home in time.
 pub fn Shift.can_end(self, day: Day, rules: ShiftRules, bus: Bus, next: Trip?) -> Bool {
-  trip = next else return @ends <= bus.until
+  trip = next else return @bus_ends() <= bus.until
   rules.relief_at.has(@to) and @ends + rules.handover <= turnaround_begins(day, trip)
 }
 
 pub fn Shift.length(self) -> Int { @ends - @starts }
+
+// The bus's own times: when the driver has signed on, and when they begin to sign off.
+pub fn Shift.bus_starts(self) -> Int { @starts + @sign_on }
+
+pub fn Shift.bus_ends(self) -> Int { @ends - @sign_off }
 
 pub fn Shift.driving(self) -> Int { @drives.sum(drive => drive.arrives - drive.leaves) }
 
@@ -201,7 +213,7 @@ fn Shift.drive(edit self, day: Day, rules: ShiftRules, drive: Drive) {
   claim @drives == old @drives + [drive] and @from == old @from and @starts == old @starts
   claim @to == drive.to and @ends == drive.arrives
 
-  // A handover is nobody's break.
+  // A handover is nobody's break, and nor is signing on.
   if not @drives.is_empty() {
     @pause_until(rules, drive.trip.map(trip => turnaround_begins(day, trip)) else drive.leaves)
   }

@@ -76,3 +76,38 @@ test "a spell includes the drive from the depot and the dwells" {
   expect shift.longest_spell == if limit == 61 { 61 } else { 33 }
   expect all_of(read_day(small_file_with_shifts(`"max_spell": 32`)), [stopping(485)]) is none
 }
+
+fn long_line_signing(sign_on: Int, sign_off: Int) -> Day {
+  var day = long_line()
+  day.shift_rules = ShiftRules { ..rules_of(day), sign_on, sign_off }
+  day
+}
+
+test "the first driver signs on and the last signs off, and nothing is added at a change" {
+  // The second change is at the depot.
+  times = [(0, 1), (1, 2), (2, 4)].filter_map(((first, end)) => {
+    shift = try part_of(long_line_signing(15, 20), shuttle([10, 10, 0]), first, end)
+    (shift.starts, shift.ends)
+  })
+
+  expect times == [(475 - 15, 570), (570, 675), (675, 875 + 20)]
+}
+
+test "a shift's length includes signing on and off" {
+  expect all_of(long_line_signing(15, 10), shuttle([325]))?.length() == 540
+  expect all_of(long_line_signing(15, 10), shuttle([326])) is none
+}
+
+test "a bus's hours limit when it's away, and not when it's signed on and off" {
+  (from, until, fits) = each((475, 665, true), (476, 665, false), (475, 664, false))
+  var day = long_line_signing(15, 10)
+  day.buses[0] = Bus { ..day.buses[0], from, until }
+  expect (all_of(day, shuttle([0])) is not none) == fits
+}
+
+test "signing on and off isn't driving, a break or part of one" {
+  day = long_line_signing(each(15, 45), each(15, 45))
+  expect all_of(day, shuttle([0, 0, 30])) is none
+  shift = all_of(day, shuttle([0])) else panic("it keeps the rules")
+  expect shift.rests.is_empty() and shift.driving() == 180 and shift.longest_spell == 180
+}

@@ -13,6 +13,8 @@ pub data ModelShift {
   driving: Int = 0,
   longest_spell: Int = 0,
   rests: List<(Text, Int, Int)> = [],
+  sign_on: Int = 0,
+  sign_off: Int = 0,
 }
 
 // `pauses` has the length of every pause in the present spell.
@@ -89,9 +91,14 @@ fn shifts_for(file: DayFile, bus: BusEntry, trips: [Trip], changes: [Int]) -> Li
 
   driver.drive_empty(file, bus.depot)
   shifts.push(driver.shift)
+  if shifts[0].starts < bus.from.minute or driver.shift.ends > bus.until.minute { return none }
+
+  // The bus's hours don't limit this work, but a shift's length does.
+  shifts[0].sign_on = rules.sign_on
+  shifts[0].starts -= rules.sign_on
+  shifts[shifts.size - 1].sign_off = rules.sign_off
+  shifts[shifts.size - 1].ends += rules.sign_off
   is_legal = shifts.size <= (bus.drivers else 1)
-    and shifts[0].starts >= bus.from.minute
-    and driver.shift.ends <= bus.until.minute
     and shifts.all(shift => shift.longest_spell <= rules.max_spell)
     and shifts.all(shift => shift.ends - shift.starts <= rules.max_shift)
   if is_legal { shifts } else { none }
