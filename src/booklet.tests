@@ -1,6 +1,6 @@
 import json
 import time { Date }
-import ./day_file { BusEntry, DayFile }
+import ./day_file { BusEntry, DayFile, ShiftsEntry }
 import ./dutch_time { as_in_file, as_printed, rewrite_times }
 import ./input { build_day, read_day }
 import ./line { Trip }
@@ -227,9 +227,19 @@ fn sheet_intro(file: DayFile, shift: ModelShift, trips: Int) -> Text {
   end = if shift.to == shift.from { "there" } else { "at {shift.to}" }
   var lines = "Start at {shift.from} at {show(shift.starts)}, and end {end} at {show(shift.ends)}."
   lines.add("\n{trips.with_noun("trip")}, {shift.driving} minutes on the road.")
+  if shift.sign_on != 0 {
+    until = shift.starts + shift.sign_on
+    lines.add("\nSign on at {shift.from} from {show(shift.starts)} to {show(until)}.")
+  }
+
   for (place, from, until) in shift.rests {
     kind = if until - from >= rules.break_minutes { "Break" } else { "Part break" }
     lines.add("\n{kind} at {place} from {show(from)} to {show(until)}.")
+  }
+
+  if shift.sign_off != 0 {
+    from = shift.ends - shift.sign_off
+    lines.add("\nSign off at {shift.to} from {show(from)} to {show(shift.ends)}.")
   }
 
   lines
@@ -303,6 +313,20 @@ test "the page of shifts and the summary have the model's shifts" (seed: u64) {
   expect printed.rows(print_out(plan, :shifts), "Bus").map(row => row.values()) == rows
   expect between(text, "Drivers:   ", " used")
     == "{rows.size} of {file.buses.sum(bus => bus.drivers else 1)}"
+}
+
+test "if no shift gets too long, signing on and off changes only the sheets and the page of shifts" (
+  seed: u64,
+) {
+  var file = random_file_with_shifts(seed)
+  rules = ShiftsEntry { ..file.shifts else panic("the file has shifts"), max_shift: 1440 }
+  file.shifts = ShiftsEntry { ..rules, sign_on: 0, sign_off: 0 }
+  without = plan_day(build_day(file))
+  file.shifts = ShiftsEntry { ..rules, sign_on: 500, sign_off: 500 }
+  plan = plan_day(build_day(file))
+  for part in [Part.summary, :posters, :delays] {
+    expect print_out(plan, part) == print_out(without, part)
+  }
 }
 
 // The lines that are printed if all of the file happens `delay` minutes later, counting from this

@@ -2,6 +2,7 @@
 import ./day { Day }
 import ./page
 import ./plan { Plan }
+import ./roads { Place }
 import ./seating { Run }
 import ./shift { Drive, Shift, whole_duty }
 
@@ -42,7 +43,7 @@ fn driver_sheet(day: Day, title: Str, shift: Shift, runs: [Run]) -> Text {
 
   page.heading(day, title)
     + totals(day, shift)
-    + rest_lines(day, shift)
+    + off_road_lines(day, shift)
     + page.columns(["Drive", "Place", "Arrive", "Leave", "Off", "On"], rows, [
       :left,
       :left,
@@ -61,16 +62,29 @@ fn totals(day: Day, shift: Shift) -> Text {
     + "{trips.with_noun("trip")}, {shift.driving()} minutes on the road.\n"
 }
 
-fn rest_lines(day: Day, shift: Shift) -> Text {
+// Signing on, the breaks and signing off, in that order.
+fn off_road_lines(day: Day, shift: Shift) -> Text {
   rules = day.shift_rules else return ""
   var lines = ""
+  if shift.sign_on > 0 {
+    lines.add(period_line(day, "Sign on", shift.from, shift.starts, shift.bus_starts()))
+  }
+
   for rest in shift.rests {
     kind = if rest.until - rest.from < rules.break_minutes { "Part break" } else { "Break" }
-    times = "from {day.clock.show(rest.from)} to {day.clock.show(rest.until)}"
-    lines.add("{kind} at {day.line.roads.names[rest.place]} {times}.\n")
+    lines.add(period_line(day, kind, rest.place, rest.from, rest.until))
+  }
+
+  if shift.sign_off > 0 {
+    lines.add(period_line(day, "Sign off", shift.to, shift.bus_ends(), shift.ends))
   }
 
   lines
+}
+
+fn period_line(day: Day, kind: Str, place: Place, from: Int, until: Int) -> Text {
+  times = "from {day.clock.show(from)} to {day.clock.show(until)}"
+  "{kind} at {day.line.roads.names[place]} {times}.\n"
 }
 
 fn empty_drive(day: Day, drive: Drive) -> List<List<Text>> {
