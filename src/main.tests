@@ -521,3 +521,293 @@ test "a relief stop that isn't an end is refused by name" with scenarios {
     }
   })
 }
+
+// Whole answers for files in which drivers sign on and off.
+
+const from_garage = `
+  {
+    "date": "2027-03-13", "max_wait": 10, "shifts": {SHIFTS},
+    "stops": [{"name": "Aal"}, {"name": "Berg"}],
+    "roads": [
+      {"from": "Aal", "to": "Berg", "minutes": 40},
+      {"from": "Garage", "to": "Aal", "minutes": 20},
+      {"from": "Garage", "to": "Berg", "minutes": 25}
+    ],
+    "buses": [{"name": "101", "seats": 50, "depot": "Garage", BUS}],
+    "travelers": [TRAVELERS]
+  }
+  `
+
+const from_aal = `
+  {
+    "date": "2027-03-13", "max_wait": 10, "shifts": {SHIFTS},
+    "stops": [{"name": "Aal"}, {"name": "Berg"}],
+    "roads": [{"from": "Aal", "to": "Berg", "minutes": 40}],
+    "buses": [{"name": "101", "seats": 50, "depot": "Aal", BUS}],
+    "travelers": [TRAVELERS]
+  }
+  `
+
+// Fills the gaps in one of those two files.
+fn filled(source: Str, shifts: Str, bus: Str, at_aal: Str, at_berg: Str = "") -> Text {
+  var travelers = `{"from": "Aal", "to": "Berg", "rail_minutes": 20, "at_stop": ` + at_aal + `}`
+  if at_berg != "" {
+    travelers.add(`, {"from": "Berg", "to": "Aal", "rail_minutes": 20, "at_stop": ` + at_berg + `}`)
+  }
+
+  source.replace("SHIFTS", shifts).replace("BUS", bus).replace("TRAVELERS", travelers)
+}
+
+test "signing on and off is on the sheet and in the shift's times, and nowhere else"
+    with scenarios {
+  source = filled(
+    from_garage,
+    shifts: `"sign_on": 15, "sign_off": 10`,
+    bus: `"from": "06:00", "until": "23:00"`,
+    at_aal: `{"08:00": 40}`,
+  )
+  expect printed_for(source, "", exit_code: 0) == """
+    PLAN
+    No trains between Aal and Berg, Saturday 2027-03-13
+    ===================================================
+
+    Travelers: 40 expected, 40 seated, 0 left waiting
+    Trips:     1 express, 0 stopping
+    Buses:     1 of 1 used
+    Drivers:   1 of 1 used
+
+    Leaves  From  Arrives  To    Service  Bus  Seats taken
+    08:00   Aal   08:40    Berg  Express  101  40 of 50
+    \u{c}
+    REPLACEMENT BUSES from Aal to Berg
+    No trains between Aal and Berg, Saturday 2027-03-13
+    ===================================================
+
+    Train arriving  Leaves  Bus      Arrives  Onward from Berg
+                    08:00   Express  08:40
+
+    Extra journey time to  Average    Up to
+    Berg                   +20 min  +20 min
+    \u{c}
+    REPLACEMENT BUSES from Berg to Aal
+    No trains between Aal and Berg, Saturday 2027-03-13
+    ===================================================
+
+    No buses are planned.
+    \u{c}
+    DRIVER SHEET for bus 101, 50 seats, shift 1 of 1
+    No trains between Aal and Berg, Saturday 2027-03-13
+    ===================================================
+
+    Start at Garage at 07:20, and end there at 09:15.
+    1 trip, 85 minutes on the road.
+    Sign on at Garage from 07:20 to 07:35.
+    Sign off at Garage from 09:05 to 09:15.
+
+    Drive    Place   Arrive  Leave  Off  On
+
+    Empty    Garage          07:35
+             Aal     07:55
+
+    Express  Aal     07:55   08:00       40
+             Berg    08:40           40
+
+    Empty    Berg            08:40
+             Garage  09:05
+    \u{c}
+    SHIFTS
+    No trains between Aal and Berg, Saturday 2027-03-13
+    ===================================================
+
+    Bus  Shift  Starts  From    Ends   To      Driving  Longest spell
+    101      1  07:20   Garage  09:15  Garage       85             85
+    \u{c}
+    EXTRA JOURNEY TIME
+    No trains between Aal and Berg, Saturday 2027-03-13
+    ===================================================
+
+    From  To    Travelers  Least  Average  Most  Left waiting  Too late
+    Aal   Berg         40    +20      +20   +20             0         0
+
+    Minutes more than the usual journey by rail, with walks and waits. They don't
+    cover travelers who are left waiting or are too late for their last train.
+
+    """
+}
+
+test "a bus that's kept at its first stop is signed on before the turnaround" with scenarios {
+  source = filled(
+    from_aal,
+    shifts: `"sign_on": 12`,
+    bus: `"from": "07:55", "until": "23:00"`,
+    at_aal: `{"08:00": 40}`,
+    at_berg: `{"08:50": 30}`,
+  )
+  expect printed_for(source, "--only drivers", exit_code: 0) == """
+    DRIVER SHEET for bus 101, 50 seats, shift 1 of 1
+    No trains between Aal and Berg, Saturday 2027-03-13
+    ===================================================
+
+    Start at Aal at 07:43, and end there at 09:30.
+    2 trips, 80 minutes on the road.
+    Sign on at Aal from 07:43 to 07:55.
+
+    Drive    Place  Arrive  Leave  Off  On
+
+    Express  Aal    07:55   08:00       40
+             Berg   08:40           40
+
+    Express  Berg   08:40   08:50       30
+             Aal    09:30           30
+
+    """
+}
+
+test "the first driver signs on, and the last signs off" with scenarios {
+  source = filled(
+    from_garage,
+    shifts: `"sign_on": 15, "sign_off": 10`,
+    bus: `"from": "06:00", "until": "23:00", "drivers": 2`,
+    at_aal: `{"08:00": 40, "19:00": 25}`,
+    at_berg: `{"09:30": 30}`,
+  )
+  expect printed_for(source, "--only drivers", exit_code: 0) == """
+    DRIVER SHEET for bus 101, 50 seats, shift 1 of 2
+    No trains between Aal and Berg, Saturday 2027-03-13
+    ===================================================
+
+    Start at Garage at 07:20, and end at Aal at 10:10.
+    2 trips, 100 minutes on the road.
+    Sign on at Garage from 07:20 to 07:35.
+    Break at Berg from 08:40 to 09:25.
+
+    Drive    Place   Arrive  Leave  Off  On
+
+    Empty    Garage          07:35
+             Aal     07:55
+
+    Express  Aal     07:55   08:00       40
+             Berg    08:40           40
+
+    Express  Berg    08:40   09:30       30
+             Aal     10:10           30
+    \u{c}
+    DRIVER SHEET for bus 101, 50 seats, shift 2 of 2
+    No trains between Aal and Berg, Saturday 2027-03-13
+    ===================================================
+
+    Start at Aal at 18:45, and end at Garage at 20:15.
+    1 trip, 65 minutes on the road.
+    Sign off at Garage from 20:05 to 20:15.
+
+    Drive    Place   Arrive  Leave  Off  On
+
+    Express  Aal     18:45   19:00       25
+             Berg    19:40           25
+
+    Empty    Berg            19:40
+             Garage  20:05
+
+    """
+  expect printed_for(source, "--only shifts", exit_code: 0) == """
+    SHIFTS
+    No trains between Aal and Berg, Saturday 2027-03-13
+    ===================================================
+
+    Bus  Shift  Starts  From    Ends   To      Driving  Longest spell
+    101      1  07:20   Garage  10:10  Aal         100             60
+    101      2  18:45   Aal     20:15  Garage       65             65
+
+    """
+}
+
+test "signing off comes after the breaks, and may end after the bus's hours" with scenarios {
+  source = filled(
+    from_aal,
+    shifts: `"sign_on": 20, "sign_off": 30, "max_spell": 100`,
+    bus: `"from": "06:00", "until": "11:45"`,
+    at_aal: `{"08:00": 40}`,
+  ).replace(`"minutes": 40`, `"minutes": 90`)
+  expect printed_for(source, "--only drivers", exit_code: 0) == """
+    DRIVER SHEET for bus 101, 50 seats, shift 1 of 1
+    No trains between Aal and Berg, Saturday 2027-03-13
+    ===================================================
+
+    Start at Aal at 07:35, and end there at 12:15.
+    1 trip, 180 minutes on the road.
+    Sign on at Aal from 07:35 to 07:55.
+    Break at Berg from 09:30 to 10:15.
+    Sign off at Aal from 11:45 to 12:15.
+
+    Drive    Place  Arrive  Leave  Off  On
+
+    Express  Aal    07:55   08:00       40
+             Berg   09:30           40
+
+    Empty    Berg           10:15
+             Aal    11:45
+
+    """
+}
+
+test "signing on may begin on the day before" with scenarios {
+  source = filled(
+    from_garage,
+    shifts: `"sign_on": 15, "sign_off": 0`,
+    bus: `"from": "00:00", "until": "23:00"`,
+    at_aal: `{"00:30": 20}`,
+  )
+  expect printed_for(source, "--only drivers", exit_code: 0) == """
+    DRIVER SHEET for bus 101, 50 seats, shift 1 of 1
+    No trains between Aal and Berg, Saturday 2027-03-13
+    ===================================================
+
+    Start at Garage at 23:50-1, and end there at 01:35.
+    1 trip, 85 minutes on the road.
+    Sign on at Garage from 23:50-1 to 00:05.
+
+    Drive    Place   Arrive  Leave  Off  On
+
+    Empty    Garage          00:05
+             Aal     00:25
+
+    Express  Aal     00:25   00:30       20
+             Berg    01:10           20
+
+    Empty    Berg            01:10
+             Garage  01:35
+
+    """
+}
+
+test "signing off may end on the next day" with scenarios {
+  source = filled(
+    from_garage,
+    shifts: `"sign_off": 20`,
+    bus: `"from": "06:00", "until": "24:00"`,
+    at_aal: `{"22:45": 20}`,
+  )
+  expect printed_for(source, "--only shifts", exit_code: 0) == """
+    SHIFTS
+    No trains between Aal and Berg, Saturday 2027-03-13
+    ===================================================
+
+    Bus  Shift  Starts  From    Ends     To      Driving  Longest spell
+    101      1  22:20   Garage  00:10+1  Garage       85             85
+
+    """
+}
+
+test "signing off for more than a day is refused by name" with scenarios {
+  source = filled(
+    from_aal,
+    shifts: `"sign_on": 15, "sign_off": 1441`,
+    bus: `"from": "06:00", "until": "23:00"`,
+    at_aal: `{"08:00": 40}`,
+  )
+  with_tool(() => {
+    scenarios.write_file("day.json", source)
+    expect run_command("day.json")
+      == CommandResult { exit_code: 2, stderr: "busplan: \"shifts.sign_off\": must be 0 to 1440\n" }
+  })
+}
