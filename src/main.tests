@@ -811,3 +811,22 @@ test "signing off for more than a day is refused by name" with scenarios {
       == CommandResult { exit_code: 2, stderr: "busplan: \"shifts.sign_off\": must be 0 to 1440\n" }
   })
 }
+
+test "signing on and off takes its full minutes across a change of the clocks on another day"
+    with scenarios {
+  late = (`"sign_off": 180`, `{"46:00": 20}`)
+  early = (`"sign_on": 1320`, `{"00:30": 20}`)
+  (date, (signing, at_aal), line) = each(
+    ("03-26", late, "Sign off at Aal from 23:20+1 to 03:20+2."),
+    ("10-29", late, "Sign off at Aal from 23:20+1 to 02:20+2 (summer time)."),
+    ("03-29", early, "Sign on at Aal from 01:25-1 to 00:25."),
+    ("11-01", early, "Sign on at Aal from 02:25-1 (winter time) to 00:25."),
+  )
+  source = filled(
+    from_aal.replace("03-13", date),
+    shifts: `"max_shift": 1440, ` + signing,
+    bus: `"from": "00:00", "until": "47:59"`,
+    at_aal: at_aal,
+  )
+  expect printed_for(source, "--only drivers", exit_code: 0).lines().has(line)
+}

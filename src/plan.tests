@@ -164,6 +164,20 @@ test "a lone driver takes two later groups in place of an early one that's large
   expect plan_day(build_day(file)).seating.left_waiting == [30, 0, 0]
 }
 
+test "a shift's first trip is held, so that signing on and off fits" {
+  var file = DayFile { ..long_line_with([(480, 10)], [(920, 10)]), search_tries: 5000 }
+  file.shifts = ShiftsEntry { sign_on: 15, sign_off: 10 }
+  expect planned_duty(file) == shuttle([325]).map(trip => Trip { ..trip, leaves: trip.leaves + 20 })
+}
+
+test "if one driver has no time to sign both on and off, it takes two, or travelers wait" {
+  (drivers, left_waiting) = each((1, 20), (2, 0))
+  var file = DayFile { ..long_line_with([(480, 10)], [(600, 10)]), search_tries: 5000 }
+  file.shifts = ShiftsEntry { sign_on: 200, sign_off: 200 }
+  file.buses[0].drivers = drivers
+  expect plan_day(build_day(file)).seating.left_waiting.sum() == left_waiting
+}
+
 test "another bus is sent if no driver of the first can go" {
   var file = DayFile { ..shuttle_file([0, 0, 0], 10), max_wait: 0 }
   file.buses.push(BusEntry { ..file.buses[0], name: "102" })
