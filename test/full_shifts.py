@@ -7,8 +7,9 @@ def with_shifts(day, drivers, **rules):
     return day | {"shifts": rules, "buses": [bus | {"drivers": drivers} for bus in day["buses"]]}
 
 
-def saturday(bus_count, drivers):
-    return with_shifts(full_day(stop_count=5, trains_per_hour=4, bus_count=bus_count), drivers)
+def saturday(bus_count, drivers, **rules):
+    day = full_day(stop_count=5, trains_per_hour=4, bus_count=bus_count)
+    return with_shifts(day, drivers, **rules)
 
 
 short_search = {"search_tries": 40_000}
@@ -20,6 +21,10 @@ check_day(
 )
 check_day(saturday(bus_count=40, drivers=1) | short_search, exit_code=0, shifts=34)
 check_day(saturday(bus_count=13, drivers=1) | short_search, exit_code=1, left_waiting=3200)
+check_day(
+    saturday(bus_count=25, drivers=3, sign_on=20, sign_off=15) | short_search, exit_code=0,
+    shifts=36,
+)
 
 # Only ten buses are available in the first and last hours, which isn't enough with these limits.
 short_limits = with_shifts(

@@ -6,6 +6,7 @@ from itertools import dropwhile, takewhile, zip_longest
 DEFAULTS = {"margin": 2, "turnaround": 5, "dwell": 1}
 SHIFT_DEFAULTS = {
     "max_spell": 270, "break_minutes": 45, "first_part": 15, "max_shift": 540, "handover": 10,
+    "sign_on": 0, "sign_off": 0,
 }
 LATER_TABLES = ("Stopping buses also call at", "Extra journey time to", "Minutes more", "Warning:")
 
@@ -16,7 +17,7 @@ Hours = namedtuple("Hours", "start_place start end_place end")
 
 def minute(text):
     """Reads a time from a file or a page: 24:15 and 00:15+1 are both 1455."""
-    hours, minutes, days = re.fullmatch(r"(\d\d):(\d\d)(?:\+(\d))?", text).groups()
+    hours, minutes, days = re.fullmatch(r"(\d\d):(\d\d)([+-]\d)?", text).groups()
     return int(days or 0) * 1440 + int(hours) * 60 + int(minutes)
 
 
@@ -70,9 +71,25 @@ def hours_of(sheet):
     return Hours(line[1], minute(line[2]), line[3] or line[1], minute(line[4]))
 
 
+def signing(sheet, kind):
+    """The place, start and end of each of a sheet's lines for signing on, or for signing off."""
+    lines = re.findall(rf"^Sign {kind} at (.+) from (\S+) to (\S+)\.$", sheet, re.MULTILINE)
+    return [(place, minute(start), minute(end)) for place, start, end in lines]
+
+
+def bus_hours_of(sheet):
+    """A sheet's hours, without signing on and off."""
+    hours = hours_of(sheet)
+    for _, _, end in signing(sheet, "on"):
+        hours = hours._replace(start=end)
+    for _, start, _ in signing(sheet, "off"):
+        hours = hours._replace(end=start)
+    return hours
+
+
 def follow_sheet(day, bus, sheet):
     """Does what a driver sheet says, by the file's own numbers, and returns its trips."""
-    name, hours = bus["name"], hours_of(sheet)
+    name, hours = bus["name"], bus_hours_of(sheet)
     roads, place, now, trips = road_times(day), hours.start_place, hours.start, []
     for drive in blocks(table(sheet, "Drive"), "Drive"):
         first = drive[0]
@@ -107,8 +124,18 @@ def check_spells(day, rules, sheet):
         assert spell <= rules["max_spell"], f"{spell} minutes without a break: {drive}"
 
 
+def check_signing(rules, bus, sheets):
+    """The first sheet begins with signing on, the last ends with signing off, and no others do."""
+    start, end, others = hours_of(sheets[0]).start, hours_of(sheets[-1]).end, [[]] * len(sheets[1:])
+    on = [(bus["depot"], start, start + rules["sign_on"])] if rules["sign_on"] else []
+    off = [(bus["depot"], end - rules["sign_off"], end)] if rules["sign_off"] else []
+    assert [signing(sheet, "on") for sheet in sheets] == [on] + others, sheets
+    assert [signing(sheet, "off") for sheet in sheets] == others + [off], sheets
+
+
 def check_shifts(day, bus, sheets):
     rules = SHIFT_DEFAULTS | day["shifts"]
+    check_signing(rules, bus, sheets)
     relief_at = rules.get("relief_at", [day["stops"][0]["name"], day["stops"][-1]["name"]])
     for sheet in sheets:
         check_spells(day, rules, sheet)
@@ -122,7 +149,7 @@ def check_shifts(day, bus, sheets):
 
 def follow_bus(day, bus, sheets):
     """Follows one bus through all of its sheets, and returns its trips."""
-    first, last = hours_of(sheets[0]), hours_of(sheets[-1])
+    first, last = bus_hours_of(sheets[0]), bus_hours_of(sheets[-1])
     assert first.start_place == last.end_place == bus["depot"], f"{bus}: {first}, {last}"
     assert minute(bus["from"]) <= first.start and last.end <= minute(bus["until"]), bus
     assert len(sheets) <= bus.get("drivers", 1), f"{bus} has {len(sheets)} sheets"
@@ -190,6 +217,14 @@ def check_posters(day, posters, trips):
     )
 
 
+def check_shift_list(page, sheets):
+    listed = [
+        Hours(row["From"], minute(row["Starts"]), row["To"], minute(row["Ends"]))
+        for row in table(page, "Bus")
+    ]
+    assert listed == [hours_of(sheet) for sheet in sheets], page
+
+
 def check_pages(day, output):
     day = DEFAULTS | day
     titles = {
@@ -203,6 +238,9 @@ def check_pages(day, output):
     [summary] = pages_titled(output, "PLAN")
     check_summary(day, summary, trips)
     check_posters(day, pages_titled(output, "REPLACEMENT BUSES"), trips)
+    if "shifts" in day:
+        [shift_list] = pages_titled(output, "SHIFTS")
+        check_shift_list(shift_list, pages_titled(output, "DRIVER SHEET"))
 
 
 def measure(output):
