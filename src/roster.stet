@@ -15,6 +15,10 @@ pub fn cut_into_shifts(day: Day, rules: ShiftRules, bus: Bus, trips: [Trip]) -> 
     invariant shifts.flat_map(shift => trips_in(shift.drives)) == trips[..first]
     invariant every shift in shifts { is_workable(day, rules, shift) }
     invariant every at in 1..shifts.size { takes_over(day, rules, shifts[at - 1], shifts[at]) }
+    invariant every at in 1..shifts.size {
+      shifts[at - 1].sign_off == 0 and shifts[at].sign_on == 0
+    }
+
     invariant if shifts.first() is some(shift) { shift.can_start_at(day, rules, bus, trips, 0) }
     invariant if shifts.last() is some(shift) { shift.can_stop_at(day, rules, bus, trips, first) }
 

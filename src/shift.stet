@@ -35,7 +35,7 @@ spec fn Shift.is_sound(self, day: Day, rules: ShiftRules) -> Bool {
     and @longest_spell == longest_spell_in(day, rules, @drives)
 }
 
-// The shift starts at the depot, or with the handover for trip number `first`.
+// The shift starts with signing on at the depot, or with the handover for trip number `first`.
 pub spec fn Shift.can_start_at(
   self,
   day: Day,
@@ -44,12 +44,18 @@ pub spec fn Shift.can_start_at(
   trips: [Trip],
   first: Int,
 ) -> Bool {
-  if first == 0 { return @from == bus.depot and @starts >= bus.from }
+  if first == 0 {
+    return @from == bus.depot and @sign_on == rules.sign_on and @starts + @sign_on >= bus.from
+  }
+
   trip = trips.get(first) else return false
-  @drives.first()?.trip == trip and @starts == trip.leaves - day.turnaround - rules.handover
+  @sign_on == 0
+    and @drives.first()?.trip == trip
+    and @starts == trip.leaves - day.turnaround - rules.handover
 }
 
-// The shift ends at the depot, or at a relief stop in time to hand trip number `end` over.
+// The shift ends with signing off at the depot, or at a relief stop in time to hand trip number
+// `end` over.
 pub spec fn Shift.can_stop_at(
   self,
   day: Day,
@@ -58,8 +64,11 @@ pub spec fn Shift.can_stop_at(
   trips: [Trip],
   end: Int,
 ) -> Bool {
-  next = trips.get(end) else return @to == bus.depot and @ends <= bus.until
-  @to == day.line.first_stop(next)
+  next = trips.get(end)
+    else return @to == bus.depot and @sign_off == rules.sign_off and @ends - @sign_off <= bus.until
+
+  @sign_off == 0
+    and @to == day.line.first_stop(next)
     and rules.relief_at.has(@to)
     and @ends <= next.leaves - day.turnaround - rules.handover
 }
@@ -86,6 +95,7 @@ pub fn lay_out(
     invariant shift.is_sound(day, rules) and trips_in(shift.drives) == trips[first..at]
     invariant shift.to
       == if trips.get(at) is some(next) { day.line.first_stop(next) } else { bus.depot }
+    invariant shift.sign_off == if at == trips.size { rules.sign_off } else { 0 }
     invariant if at > first { is_workable(day, rules, shift) }
     invariant if first > 0 {
       shift.drives.first()?.trip == if at > first { trips[first] } else { none }
@@ -141,6 +151,7 @@ pub fn Shift.add_trip(
 ) -> Bool {
   claim if result
       and (old self).is_sound(day, rules)
+      and old @sign_off == 0
       and old @to == day.line.first_stop(trips[at]) {
     @is_sound(day, rules) and is_workable(day, rules, self)
   }
@@ -206,7 +217,9 @@ fn Shift.drive_empty(edit self, day: Day, rules: ShiftRules, to: Place) {
 
 // Pauses until the drive or its turnaround, and then makes it.
 fn Shift.drive(edit self, day: Day, rules: ShiftRules, drive: Drive) {
-  claim if (old self).is_sound(day, rules) and can_make(day, old @to, old @ends, drive) {
+  claim if (old self).is_sound(day, rules)
+      and old @sign_off == 0
+      and can_make(day, old @to, old @ends, drive) {
     @is_sound(day, rules)
   }
 

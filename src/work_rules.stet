@@ -24,16 +24,19 @@ pub spec fn can_make(day: Day, place: Int, free_at: Int, drive: Drive) -> Bool {
   is_real(day, drive) and drive.from == place and free_at <= needed_at(day, drive)
 }
 
-// The drives take the bus from the shift's start to its end, with no gap, and it's never late.
+// The drives take the bus from the shift's start to its end, with no gap, and it's never late. They
+// all come after the minutes for signing on, and before those for signing off.
 pub spec fn is_unbroken(day: Day, shift: Shift) -> Bool {
   drives = shift.drives
-  last = drives.last() else return shift.to == shift.from and shift.ends == shift.starts
-  can_make(day, shift.from, shift.starts, drives[0])
+  signed_on = shift.starts + shift.sign_on
+  last =
+    drives.last() else return shift.to == shift.from and shift.ends == signed_on + shift.sign_off
+  can_make(day, shift.from, signed_on, drives[0])
     and (every at in 1..drives.size {
       can_make(day, drives[at - 1].to, drives[at - 1].arrives, drives[at])
     })
     and shift.to == last.to
-    and shift.ends == last.arrives
+    and shift.ends == last.arrives + shift.sign_off
 }
 
 pub spec data Spell { driven: Int = 0, has_first_part: Bool = false }
@@ -77,8 +80,16 @@ pub spec fn takes_over(day: Day, rules: ShiftRules, before: Shift, after: Shift)
     and rules.relief_at.has(after.from)
 }
 
+// The first driver signs on and the last signs off, for the full minutes, and nobody else does.
+spec fn is_signed_once(rules: ShiftRules, shifts: [Shift]) -> Bool {
+  every at, shift in shifts {
+    shift.sign_on == (if at == 0 { rules.sign_on } else { 0 })
+      and shift.sign_off == (if at == shifts.size - 1 { rules.sign_off } else { 0 })
+  }
+}
+
 // The shifts have each of the trips once, and take the bus from its depot and back within its
-// hours.
+// hours. Only signing on and off may be outside those.
 pub spec fn is_roster(
   day: Day,
   rules: ShiftRules,
@@ -91,10 +102,11 @@ pub spec fn is_roster(
     and shifts.flat_map(shift => trips_in(shift.drives)) == trips
     and (every shift in shifts { is_workable(day, rules, shift) })
     and (every at in 1..shifts.size { takes_over(day, rules, shifts[at - 1], shifts[at]) })
+    and is_signed_once(rules, shifts)
     and shifts[0].from == bus.depot
-    and shifts[0].starts >= bus.from
+    and shifts[0].starts + rules.sign_on >= bus.from
     and last.to == bus.depot
-    and last.ends <= bus.until
+    and last.ends - rules.sign_off <= bus.until
 }
 
 pub spec fn is_staffed(day: Day, bus: Bus, trips: [Trip], shifts: [Shift]) -> Bool {
@@ -111,10 +123,11 @@ spec fn standing_in(drives: [Drive]) -> Int {
 }
 
 // However the pauses are counted, a driver with more than a spell's driving is off the road for at
-// least as long as a whole break.
+// least as long as a whole break, on top of any signing on and off.
 pub proof fn long_shifts_have_time_off(day: Day, rules: ShiftRules, shift: Shift) {
   require is_workable(day, rules, shift), driving_in(shift.drives) > rules.max_spell
-  claim shift.ends - shift.starts >= driving_in(shift.drives) + rules.break_minutes
+  claim shift.ends - shift.starts
+    >= shift.sign_on + driving_in(shift.drives) + rules.break_minutes + shift.sign_off
 
   breaks_take_time(day, rules, shift.drives)
 }
