@@ -96,6 +96,8 @@ pub fn lay_out(
     invariant shift.to
       == if trips.get(at) is some(next) { day.line.first_stop(next) } else { bus.depot }
     invariant shift.sign_off == if at == trips.size { rules.sign_off } else { 0 }
+
+    // add_trip checks the limits after each trip, and after the last they cover signing off too.
     invariant if at > first { is_workable(day, rules, shift) }
     invariant if first > 0 {
       shift.drives.first()?.trip == if at > first { trips[first] } else { none }
