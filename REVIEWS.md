@@ -70,3 +70,63 @@ README.md or NOTES.md names each of these. I tried them, and each could hurt som
   until 06:50 on Sunday, and Sunday's sent it out at 05:45. Both exited with 0.
 - **Should a bus come back for those left waiting?** With 60 travelers at 08:00 and one bus of 50
   seats, ten are never fetched, though the bus is back at their stop at 09:20 and idle all day.
+
+## 2027-01-08, a second review, at bfa27fa
+One more bug, seen in the built program. The code hasn't changed, so the two above still stand. I
+looked mostly at stops between the ends, at who gets a seat, and at last trains, and found no panic.
+
+### What I tried
+- 6,000 late evenings with three to five stops, last trains and buses to spare, a third of them with
+  shifts. The number let down was always just the number whom no bus could help.
+- 3,000 evenings with three stops and two buses, against a model of my own that tries every
+  timetable of one trip for each bus. The counts of those let down agreed on every printed plan.
+- Planning again with just the buses, hours and drivers that a plan had used, on the example and two
+  full days. Everyone was still seated, but for one traveler with shifts and no minute to spare.
+- 43 odd times, numbers, dates, names and fields, wide and combining letters, stops called
+  `Empty` and `08:20`, a closed output, and each `--only` part against the whole.
+- A festival of 60,000, eight-seat vans, 500 buses, short shuttles, and a million travelers for one
+  seat: 35 s at most. A full day with an `at_stop` count for every minute took 115 s, and one with a
+  count for every five minutes 11 s, both beside other runs.
+
+### Bug 3: a bus is held back until those at the front of the queue no longer count
+```json
+{"date": "2027-03-13", "stops": [{"name": "A"}, {"name": "B"}, {"name": "C"}],
+ "roads": [{"from": "A", "to": "B", "minutes": 20}, {"from": "B", "to": "C", "minutes": 20}],
+ "buses": [{"name": "1", "seats": 50, "depot": "A", "from": "05:00", "until": "26:00"}],
+ "travelers": [{"from": "A", "to": "C", "rail_minutes": 20, "at_stop": {"08:00": 50}},
+               {"from": "A", "to": "B", "rail_minutes": 10, "at_stop": {"08:05": 6}},
+               {"from": "B", "to": "C", "rail_minutes": 10, "at_stop": {"08:25": 45}}]}
+```
+**Right answer:** the bus leaves at 08:00 with the 50 who came first. It's at their stop with
+nothing else to do, and NOTES.md says that travelers "board in the order in which they're ready".
+The program prints that plan if the 6 are 5.
+
+**What it did:** the bus leaves at 08:31 with 6 on board, and all 50 are left waiting. Nobody comes
+to A after 08:05, so the hold only serves to pass their `max_wait`. With `"max_wait": 60`, it leaves
+at 09:01. The sheet says that 6 get on at A and 45 at B, which relies on the 50 walking away in
+the minute before the bus leaves, while it's standing at the stop for its turnaround.
+
+It happens in examples/zwolle-deventer.json too, with just its first two buses. Bus 101 is at Zwolle
+from 09:09, and those off IC 528 are ready at 09:20. It leaves at 09:21, one minute too
+late for the 64 off IC 726, who have stood there since 08:50.
+
+By README.md's ranking this is the better plan, since it seats 51 and not 50. I count it as a bug
+because no owner would hold a bus for 26 minutes so that its queue gives up.
+
+### More gaps, for the owner to decide
+Each of these follows from a rule or a limit in README.md or NOTES.md, and each could hurt someone.
+- **Should a night at the station count as missing the last train?** Take a 40-minute road from A to
+  B, two buses at A, 2 travelers at 23:00 who go on by the 23:50, and 30 for B at 23:15. Both buses
+  run, and the two catch their train. Now also list the next morning's train, at `31:20`. The 23:00
+  bus is dropped and stays idle, and the two wait at B from 23:55 to 07:20. The exit code is 0, and
+  the summary says nothing. The poster has `+450 min`, and no warning.
+- **Should travelers let a stopping bus go for express seats that others need?** Take roads of 30
+  minutes from A to B, B to C and A to C, and two buses of 50 at A. At 22:00, 30 go from A to C and
+  20 to B. At 22:25, 50 go to C for the last train at 23:00, with a 3-minute walk. A stopping bus at
+  22:00 and an express at 22:25 have room for all, but the 30 are taken to wait for that express. So
+  the plan has two expresses, and no bus for the 20. If the direct road is 7 minutes slower and the
+  train 7 minutes later, all 100 get there.
+- **The planner misses better plans without shifts too.** On 56 of the 3,000 evenings, my model
+  found a plan that lets fewer down, by up to 45, or as many with fewer left waiting. On 6 of those
+  it got everyone there. I tried four of the 6 with 5,000,000 `search_tries`, which mended none.
+  Listing the two buses the other way round mended one.
