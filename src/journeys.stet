@@ -1,12 +1,36 @@
 // How a journey by bus compares with the same one on a usual day.
 import ./connections { first_catchable, ready_time }
-import ./day { Day }
+import ./day { Day, Train }
 import ./line { Trip }
 import ./seating { Ride, Run }
+
+// None of the trains leaves in the 180 minutes after this one.
+spec fn is_last_train(trains: [Train], train: Train) -> Bool {
+  every other in trains { other.time <= train.time or other.time - train.time > 180 }
+}
+
+// These travelers can catch no train, or none until after a last train that they'd usually make.
+spec fn is_stranded(day: Day, trip: Trip, ride: Ride) -> Bool {
+  group = day.groups.get(ride.group) else return false
+  flow = day.flows.get(group.flow) else return false
+  onward = flow.onward else return false
+  sets_off = day.line.arrival_by_road(trip, ride.to) + day.margin
+  (every train in onward.trains { train.time - sets_off < train.walk })
+    or any last in onward.trains {
+      is_last_train(onward.trains, last)
+        and group.usual_end <= last.time
+        and every train in onward.trains {
+          train.time > last.time or train.time - sets_off < train.walk
+        }
+    }
+}
 
 // How much later than usual these travelers arrive, or leave on their onward train. It's none if
 // they miss the last such train.
 pub fn extra_minutes(day: Day, trip: Trip, ride: Ride) -> Int? {
+  // A night at the station is never passed off as a delay, whatever later trains are listed.
+  claim if is_stranded(day, trip, ride) { result is none }
+
   usual_end = day.groups[ride.group].usual_end
   arrives = day.line.arrival(trip, ride.to)
   onward = day.flow_of(ride.group).onward else return arrives - usual_end

@@ -130,12 +130,17 @@ pub fn extra_minutes(file: DayFile, traveler: Traveler, trip: Trip) -> Int? {
   destination = entry.onward_to else return by_bus - by_rail
   station = file.stops[position(file, entry.to)]
   trains = station.departures.filter(train => train.to == destination)
-  usual = trains.filter(train => train.time.minute >= by_rail)
-  caught = trains.filter(
+  times = trains.map(train => train.time.minute).sorted()
+  usual = try times.first_where(time => time >= by_rail)
+  in_reach = trains.filter(
     train => train.time.minute >= by_bus + station.walks[train.platform] + file.margin
   )
-  (try caught.map(train => train.time.minute).min())
-    - (try usual.map(train => train.time.minute).min())
+  caught = try in_reach.map(train => train.time.minute).min()
+  for at in 1..times.size {
+    if times[at] - times[at - 1] > 180 and usual <= times[at - 1] < caught { return none }
+  }
+
+  caught - usual
 }
 
 // What a traveler looks up on a page. Several of the file's flows may be the same journey.

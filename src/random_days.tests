@@ -6,7 +6,7 @@ import ./day_file {
   ArrivalEntry, BusEntry, DayFile, DepartureEntry, FlowEntry, RoadEntry, ShiftsEntry, StopEntry,
 }
 
-// Everything happens in the few hours after `start`.
+// Everyone travels in the few hours after `start`.
 type Maker { rng: random.Rng, start: Int }
 
 pub fn random_file(seed: u64) -> DayFile {
@@ -30,6 +30,10 @@ pub fn random_file(seed: u64) -> DayFile {
   }
 
   if not file.buses.is_empty() and maker.rng.chance(0.5) { maker.add_garage(edit file) }
+  for end in [0, last] {
+    if maker.rng.chance(0.5) { maker.add_gaps(edit file.stops[end].departures) }
+  }
+
   file
 }
 
@@ -67,6 +71,18 @@ fn Maker.add_garage(edit self, edit file: DayFile) {
       minutes: @rng.between(1, 20),
       minutes_back: @rng.between(1, 20),
     })
+  }
+}
+
+// Adds trains after gaps that are just too short to make a last train, just long enough, or a whole
+// night. The first gap may come so early that it's before some travelers' usual train.
+fn Maker.add_gaps(edit self, edit departures: List<DepartureEntry>) {
+  if @rng.chance(0.5) { departures[0].time = @time(0, 140) }
+  var train = departures.filter(each => each.to == "Far").sorted_by(each => -each.time.minute)[0]
+  for number in 0..@rng.between(1, 2) {
+    train.train = "N{number}"
+    train.time.minute += [180, 181, 450][@rng.below(3)]
+    departures.push(train)
   }
 }
 
