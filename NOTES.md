@@ -19,6 +19,8 @@ None.
 10. With `shifts`, each bus that's used is signed on once by its first driver and signed off once by
     its last, for the full minutes.
 11. A shift starts and ends at the same times on its sheet and on the SHIFTS page.
+12. Everyone whom the plan makes miss a last train is counted and warned of, whatever later trains
+    are listed.
 
 ## Other rules
 - Every trip runs from one end to the other. An express calls nowhere between, and a stopping bus

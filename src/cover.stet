@@ -1,11 +1,12 @@
 // Adds trips for the travelers who still need one, and drops those that aren't worth running.
-import ./connections { first_catchable, ready_time }
+import ./connections { ready_time }
 import ./day { Day }
 import ./draft { Draft, Duty }
 import ./duties { can_drive, earliest_after }
-import ./journeys { missing_last_train }
+import ./journeys { extra_minutes, missing_last_train }
 import ./line { Service, Trip, direction_between }
 import ./score { Score }
+import ./seating { Ride }
 import ./shift { useful_pauses }
 
 // The trip that would leave the group's stop just as it's ready, if this service can carry it.
@@ -43,10 +44,10 @@ fn needs_of(draft: Draft) -> List<Need> {
   })
 }
 
-fn catches_a_train(day: Day, group: Size, trip: Trip) -> Bool {
+// Whether the trip is in time for any last train that the group needs.
+fn gets_there(day: Day, group: Size, trip: Trip) -> Bool {
   flow = day.flow_of(group)
-  flow.onward is some(onward)
-    and first_catchable(onward.trains, day.margin, day.line.arrival(trip, flow.to)) is not none
+  extra_minutes(day, trip, Ride { group, from: flow.from, to: flow.to, count: 1 }) is not none
 }
 
 // Goes through the day, and sends buses for each group until it needs nothing or no bus can help.
@@ -65,7 +66,7 @@ fn send_bus(edit draft: Draft, group: Size, need: Need) -> Bool {
   // kept anyway, since the next bus that's added then has room.
   limit = Score { ..draft.score, minutes: Int.max_value() }
   for offer in offers_for(draft, group) {
-    if need is :last_train and not catches_a_train(draft.day, group, offer.trip) { continue }
+    if need is :last_train and not gets_there(draft.day, group, offer.trip) { continue }
     if draft.try_change([offer.duty], limit) { return true }
   }
 

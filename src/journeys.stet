@@ -4,6 +4,9 @@ import ./day { Day, Train }
 import ./line { Trip }
 import ./seating { Ride, Run }
 
+// A train is a last train if the next one leaves more than this many minutes later.
+const max_gap = 180
+
 // None of the trains leaves in the 180 minutes after this one.
 spec fn is_last_train(trains: [Train], train: Train) -> Bool {
   every other in trains { other.time <= train.time or other.time - train.time > 180 }
@@ -25,8 +28,16 @@ spec fn is_stranded(day: Day, trip: Trip, ride: Ride) -> Bool {
     }
 }
 
+spec fn stranded_on(day: Day, trip: Trip, rides: [Ride], group: Int) -> Int {
+  rides.sum(ride => if ride.group == group and is_stranded(day, trip, ride) {
+    ride.count
+  } else {
+    0
+  })
+}
+
 // How much later than usual these travelers arrive, or leave on their onward train. It's none if
-// they miss the last such train.
+// they're too late for their last train.
 pub fn extra_minutes(day: Day, trip: Trip, ride: Ride) -> Int? {
   // A night at the station is never passed off as a delay, whatever later trains are listed.
   claim if is_stranded(day, trip, ride) { result is none }
@@ -35,7 +46,24 @@ pub fn extra_minutes(day: Day, trip: Trip, ride: Ride) -> Int? {
   arrives = day.line.arrival(trip, ride.to)
   onward = day.flow_of(ride.group).onward else return arrives - usual_end
   train = try first_catchable(onward.trains, day.margin, arrives)
+  if has_last_train(onward.trains, usual_end, train) { return none }
   train.time - usual_end
+}
+
+// Whether a last train leaves at `from` or later, but before `caught`, which is one of the trains.
+fn has_last_train(trains: [Train], from: Int, caught: Train) -> Bool {
+  claim if trains.has(caught) {
+    result == any train in trains {
+      from <= train.time < caught.time and is_last_train(trains, train)
+    }
+  }
+
+  // The search asks about every ride, and this settles nearly all of them.
+  if caught.time - from <= max_gap { return false }
+  trains.any(train => {
+    from <= train.time < caught.time
+      and not trains.any(next => 0 < next.time - train.time <= max_gap)
+  })
 }
 
 // How long these travelers stand at the stop before their bus leaves.
@@ -45,6 +73,10 @@ pub fn wait_minutes(day: Day, trip: Trip, ride: Ride) -> Int {
 
 // How many of each group are seated, but get there too late for their last train.
 pub fn missing_last_train(day: Day, runs: [Run]) -> List<Int> {
+  claim every group, count in result {
+    count >= runs.sum(run => stranded_on(day, run.trip, run.rides, group))
+  }
+
   var counts = List.filled(day.groups.size, 0)
   for run in runs {
     for ride in run.rides {
