@@ -962,3 +962,47 @@ test "a train is a last train if the next is 181 minutes later, but not 180" wit
 
     """
 }
+
+// Whole answers for files with a 40-minute road from A to B, and one bus that's kept at A.
+
+// Each argument is some JSON. The last three are more fields, each with a comma before it.
+fn a_to_b(at_a: Str, b: Str = "", bus: Str = "", rules: Str = "") -> Text {
+  source = `
+    {
+      "date": "2027-03-13" RULES,
+      "stops": [{"name": "A"}, {"name": "B" STOP}],
+      "roads": [{"from": "A", "to": "B", "minutes": 40}],
+      "buses": [{"name": "1", "seats": 50, "depot": "A", "from": "05:00", "until": "26:00" BUS}],
+      "travelers": [{"from": "A", "to": "B", "rail_minutes": 20, "at_stop": AT_A}]
+    }
+    `
+  source.replace("AT_A", at_a).replace("STOP", b).replace("BUS", bus).replace("RULES", rules)
+}
+
+test "a poster names the nearer of a train's two platforms" with scenarios {
+  trains = `
+    , "walks": {"1": 2, "9": 12}, "departures": [
+      {"train": "U", "time": "09:00", "platform": "9", "to": "Y"},
+      {"train": "U", "time": "09:00", "platform": "1", "to": "Y"}
+    ]
+    `
+  source = a_to_b(`{"08:00": 20}`, b: trains)
+  expect printed_for(source, "--only posters", exit_code: 0) == """
+    REPLACEMENT BUSES from A to B
+    No trains between A and B, Saturday 2027-03-13
+    ==============================================
+
+    Train arriving  Leaves  Bus      Arrives  Onward from B
+                    08:00   Express  08:40    09:00 U to Y, platform 1
+
+    Extra journey time to  Average    Up to
+    B                      +20 min  +20 min
+    \u{c}
+    REPLACEMENT BUSES from B to A
+    No trains between A and B, Saturday 2027-03-13
+    ==============================================
+
+    No buses are planned.
+
+    """
+}
