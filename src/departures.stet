@@ -21,6 +21,18 @@ spec fn connects_to(day: Day, trip: Trip, train: Train) -> Bool {
     and train.time - day.line.finish_by_road(trip) >= train.walk + day.margin
 }
 
+// The same departure isn't listed at any platform with a shorter walk.
+spec fn is_at_nearest_platform(day: Day, train: Train) -> Bool {
+  every other in day.departures {
+    if other.station == train.station
+        and other.name == train.name
+        and other.time == train.time
+        and other.other_end == train.other_end {
+      other.walk >= train.walk
+    }
+  }
+}
+
 // The departures from a stop in one direction, in order of time.
 pub fn departures_from(plan: Plan, stop: Stop, direction: Direction) -> List<Departure> {
   // A connection is advertised only if it allows the full walking time and margin.
@@ -30,6 +42,11 @@ pub fn departures_from(plan: Plan, stop: Stop, direction: Direction) -> List<Dep
 
   claim every departure in result {
     every train in departure.onward_trains { connects_to(plan.day, departure.trip, train) }
+  }
+
+  // Nobody is sent further than they have to walk.
+  claim every departure in result {
+    every train in departure.onward_trains { is_at_nearest_platform(plan.day, train) }
   }
 
   // Nobody is sent to wait for a bus that won't come, and no bus that calls is left out.
@@ -118,6 +135,7 @@ fn feeders(day: Day, trip: Trip, stop: Stop, previous: Trip?) -> List<Train> {
 // For each destination, the first train that can be caught at the end of the trip.
 fn onward_trains(day: Day, trip: Trip) -> List<Train> {
   claim every train in result { connects_to(day, trip, train) }
+  claim every train in result { is_at_nearest_platform(day, train) }
 
   terminus = day.line.terminus(trip.direction)
   arrives = day.line.finish(trip)

@@ -49,7 +49,12 @@ test "by the file's own times and walks, every advertised connection can be made
       last = calls[calls.size - 1]
       there = file.stops[model.position(file, last.stop)]
       for train in departure.onward_trains {
-        entry = there.departures.filter(onward => onward.train == train.name)[0]
+        entry = there.departures.filter(onward => {
+          onward.train == train.name
+            and onward.time.minute == train.time
+            and onward.platform == train.platform
+        })[0]
+
         expect entry.time.minute - last.arrives >= there.walks[entry.platform] + file.margin
       }
     }

@@ -62,11 +62,14 @@ fn onward_trains(file: DayFile, there: StopEntry, arrives: Int) -> List<PostedTr
   for train in there.departures.sorted_by(departure => departure.time.minute) {
     if train.time.minute - arrives < there.walks[train.platform] + file.margin { continue }
     if first_to.has(train.to) { continue }
+    listings = there.departures.filter(
+      other => other.train == train.train and other.time == train.time and other.to == train.to
+    )
     first_to[train.to] = PostedTrain {
       time: train.time.minute,
       name: train.train,
       other_end: train.to,
-      platform: train.platform,
+      platform: listings.sorted_by(listing => there.walks[listing.platform])[0].platform,
     }
   }
 

@@ -162,8 +162,10 @@ test "whoever follows a printed poster has the file's full walk and margin" (see
       }
 
       for train in bus.onward_trains {
-        entry = there.departures.filter(onward => onward.train == train.name)[0]
-        expect train.time == entry.time.minute and train.platform == Text(entry.platform)
+        entries = there.departures.filter(onward => onward.train == train.name)
+        entry = entries.first_where(
+          one => train.time == one.time.minute and train.platform == Text(one.platform)
+        ) else panic("the file lists the train with this time and platform")
         expect train.time - bus.arrives >= there.walks[entry.platform] + file.margin
       }
     }

@@ -32,6 +32,7 @@ pub fn random_file(seed: u64) -> DayFile {
   if not file.buses.is_empty() and maker.rng.chance(0.5) { maker.add_garage(edit file) }
   for end in [0, last] {
     if maker.rng.chance(0.5) { maker.add_gaps(edit file.stops[end].departures) }
+    if maker.rng.chance(0.5) { maker.repeat_departures(edit file.stops[end]) }
   }
 
   file
@@ -83,6 +84,24 @@ fn Maker.add_gaps(edit self, edit departures: List<DepartureEntry>) {
     train.train = "N{number}"
     train.time.minute += [180, 181, 450][@rng.below(3)]
     departures.push(train)
+  }
+}
+
+// Lists some departures again, at a platform that may be nearer, as near or further. A few of the
+// copies get another name, time or destination, and so aren't the same departure.
+fn Maker.repeat_departures(edit self, edit stop: StopEntry) {
+  stop.walks["2"] = @rng.below(4)
+  for _ in 0..6 {
+    var train = stop.departures[@rng.below(stop.departures.size)]
+    train.platform = "{@rng.below(3)}"
+    match @rng.below(8) {
+      0 => train.train = "Other"
+      1 => train.time.minute += 1
+      2 => train.to = "Near"
+      else => {}
+    }
+
+    stop.departures.insert(@rng.between(0, stop.departures.size), train)
   }
 }
 
