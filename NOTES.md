@@ -21,6 +21,7 @@ None.
 11. A shift starts and ends at the same times on its sheet and on the SHIFTS page.
 12. Everyone whom the plan makes miss a last train is counted and warned of, whatever later trains
     are listed.
+13. A poster names the nearest of the platforms at which a departure is listed.
 
 ## Other rules
 - Every trip runs from one end to the other. An express calls nowhere between, and a stopping bus
@@ -50,7 +51,8 @@ None.
 - Each day's file is planned alone. If a bus's hours in Saturday's file run into its hours in
   Sunday's, the two plans can use it at the same time.
 - A poster advertises a connection even to a bus that's expected to be full.
-- A departure may be listed twice. If it's at two platforms, the shorter walk is used.
+- A departure may be listed twice, with the same train, time and destination. If it's at two
+  platforms, the shorter walk is used, or among equals the first listed.
 
 With `shifts`:
 - Driving is a sheet's minutes on the road, so it includes dwells and empty drives. A spell is the

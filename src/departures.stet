@@ -142,8 +142,22 @@ fn onward_trains(day: Day, trip: Trip) -> List<Train> {
   var trains = List<Train>()
   for train in day.departures {
     if train.station != terminus or not can_catch(train, day.margin, arrives) { continue }
-    if trains.all(earlier => earlier.other_end != train.other_end) { trains.push(train) }
+    if trains.all(earlier => earlier.other_end != train.other_end) {
+      trains.push(at_nearest_platform(day, train))
+    }
   }
 
   trains
+}
+
+// A departure may be listed at several platforms. Among equal walks, this is the first listed.
+fn at_nearest_platform(day: Day, train: Train) -> Train {
+  listings = day.departures.filter(other => {
+    other.time == train.time
+      and other.station == train.station
+      and other.name == train.name
+      and other.other_end == train.other_end
+  })
+
+  listings.min_by(listing => listing.walk) else panic("the train is one of the day's departures")
 }
