@@ -1006,3 +1006,14 @@ test "a poster names the nearer of a train's two platforms" with scenarios {
 
     """
 }
+
+test "a spell of more than a day is refused with the range that's allowed" with scenarios {
+  source = a_to_b(`{"08:00": 20}`, bus: `, "drivers": 2`, rules: `, "shifts": {"max_spell": 1441}`)
+  with_tool(() => {
+    scenarios.write_file("day.json", source)
+    expect run_command("day.json") == CommandResult {
+      exit_code: 2,
+      stderr: "busplan: \"shifts.max_spell\": must be 1 to 1440\n",
+    }
+  })
+}
