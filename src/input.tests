@@ -143,3 +143,63 @@ test "a bus has at least one driver, and has drivers only if the file has shifts
     == `"buses[1].drivers": must be at least 1`
   expect refusal(`"B2"`, `"B2", "drivers": 1`) == "bus B2 has drivers, but the file has no shifts"
 }
+
+// It has every number that a file can have a range for, and each of them is 7.
+const sevens = `
+  {
+    "date": "2026-03-14",
+    "stops": [
+      {"name": "A", "walks": {"1": 7},
+       "arrivals": [{"train": "U", "time": "08:00", "platform": "1", "from": "X"}]},
+      {"name": "B"}
+    ],
+    "roads": [{"from": "A", "to": "B", "minutes": 7, "minutes_back": 7}],
+    "buses": [{"name": "1", "seats": 7, "depot": "A", "from": "05:00", "until": "26:00"}],
+    "travelers": [
+      {"from": "A", "to": "B", "rail_minutes": 7, "off_trains": {"U": 7}, "at_stop": {"08:00": 7}}
+    ],
+    "margin": 7, "turnaround": 7, "dwell": 7, "max_wait": 7, "bus_minute_cost": 7,
+    "shifts": {"max_spell": 7, "break_minutes": 7, "first_part": 7, "max_shift": 7,
+               "handover": 7, "sign_on": 7, "sign_off": 7}
+  }
+  `
+
+test "a number is accepted just within the range that its refusal gives" {
+  (field, place, low, high) = each(
+    ("minutes", "roads[0].minutes", 1, 1440),
+    ("minutes_back", "roads[0].minutes_back", 1, 1440),
+    ("rail_minutes", "travelers[0].rail_minutes", 1, 1440),
+    ("max_spell", "shifts.max_spell", 1, 1440),
+    ("break_minutes", "shifts.break_minutes", 1, 1440),
+    ("first_part", "shifts.first_part", 1, 1440),
+    ("max_shift", "shifts.max_shift", 1, 1440),
+    ("handover", "shifts.handover", 0, 1440),
+    ("sign_on", "shifts.sign_on", 0, 1440),
+    ("sign_off", "shifts.sign_off", 0, 1440),
+    ("margin", "margin", 0, 1440),
+    ("turnaround", "turnaround", 0, 1440),
+    ("dwell", "dwell", 0, 1440),
+    ("max_wait", "max_wait", 0, 1440),
+    ("bus_minute_cost", "bus_minute_cost", 0, 1440),
+    ("1", "stops[0].walks", 0, 1440),
+    ("seats", "buses[0].seats", 1, 1_000_000),
+    ("U", "travelers[0].off_trains", 0, 1_000_000),
+    ("08:00", "travelers[0].at_stop", 0, 1_000_000),
+  )
+  (number, is_allowed) = each(
+    ("{low}", true),
+    ("{high}", true),
+    ("{low - 1}", false),
+    ("{high + 1}", false),
+    ("-1", false),
+    ("99999999999999999999", false),
+    ("-99999999999999999999", false),
+  )
+  answer = refusal_of(sevens.replace("\"{field}\": 7", "\"{field}\": {number}"))
+  if is_allowed {
+    expect answer == "accepted"
+  } else {
+    expect answer.trim_prefix("\"").starts_with(place)
+    expect answer.ends_with(": must be {low} to {high}")
+  }
+}
