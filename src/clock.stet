@@ -7,7 +7,8 @@ const minutes_per_day = 24 * 60
 // A length of time that the file gives, such as a walk or a drive.
 pub type Minutes = Int where 0 <= it <= minutes_per_day
 
-pub type TravelMinutes = Minutes where it >= 1
+// A refusal quotes just one `where`, so this has its whole range, and doesn't narrow Minutes.
+pub type PositiveMinutes = Int where 1 <= it <= minutes_per_day
 
 pub type Season = summer | winter
 

@@ -1,7 +1,7 @@
 // The shape of the JSON file that describes a day. README.md explains each field.
 import json { Json }
 import time
-import ./clock { ClockTime, Minutes, TravelMinutes }
+import ./clock { ClockTime, Minutes, PositiveMinutes }
 import ./day { Drivers, Headcount, Seats }
 
 // Names are printed on posters, so they can't hold anything that would disturb a page.
@@ -39,8 +39,8 @@ pub data DepartureEntry { train: Name, time: ClockTime, platform: Name, to: Name
 pub data RoadEntry {
   from: Name,
   to: Name,
-  minutes: TravelMinutes,
-  minutes_back: TravelMinutes? = none,
+  minutes: PositiveMinutes,
+  minutes_back: PositiveMinutes? = none,
 }
 
 pub data BusEntry {
@@ -55,21 +55,25 @@ pub data BusEntry {
 pub data FlowEntry {
   from: Name,
   to: Name,
-  rail_minutes: TravelMinutes,
+  rail_minutes: PositiveMinutes,
   onward_to: Name? = none,
   off_trains: Map<Text, Headcount> = Map(),
   at_stop: Map<ClockTime, Headcount> = Map(),
 }
 
-pub type WorkMinutes = Minutes where it >= 1
-
 pub data ShiftsEntry {
-  max_spell: WorkMinutes = 270,
-  break_minutes: WorkMinutes = 45,
-  first_part: WorkMinutes = 15,
-  max_shift: WorkMinutes = 540,
+  max_spell: PositiveMinutes = 270,
+  break_minutes: PositiveMinutes = 45,
+  first_part: PositiveMinutes = 15,
+  max_shift: PositiveMinutes = 540,
   handover: Minutes = 10,
   relief_at: List<Name>? = none,  // both ends, if it's left out
   sign_on: Minutes = 0,
   sign_off: Minutes = 0,
 }
+
+// The names of the fields above that hold PositiveMinutes.
+pub const positive_minutes_fields: List<Text> = [
+  "minutes", "minutes_back", "rail_minutes", "max_spell", "break_minutes", "first_part",
+  "max_shift",
+]

@@ -50,7 +50,7 @@ test "a line needs two ends" {
 
 test "a value that's out of range or misspelled is refused with its place in the file" {
   expect refusal(`"seats": 30`, `"seats": 0`) == `"buses[1].seats": must be 1 to 1000000`
-  expect refusal(`"minutes": 10`, `"minutes": 0`) == `"roads[0].minutes": must be at least 1`
+  expect refusal(`"minutes": 10`, `"minutes": 0`) == `"roads[0].minutes": must be 1 to 1440`
   expect refusal("08:30", "8.30")
     == `"stops[0].arrivals[0].time": must be a time from 00:00 to 47:59`
   expect refusal("B1", each(" ", `B\n1`, `B\t1`, `B\f1`, `\u001b[2J`))
@@ -200,6 +200,11 @@ test "a number is accepted just within the range that its refusal gives" {
     expect answer == "accepted"
   } else {
     expect answer.trim_prefix("\"").starts_with(place)
-    expect answer.ends_with(": must be {low} to {high}")
+
+    // Only the lengths that can't be 0 give their range for a number that's too long for an Int.
+    has_range = number.to_int() is not none or (low, high) == (1, 1440)
+    expect answer.ends_with(
+      if has_range { ": must be {low} to {high}" } else { ": is out of range" }
+    )
   }
 }

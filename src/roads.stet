@@ -1,12 +1,12 @@
 // Driving times between the places that a bus can be.
 import graph
-import ./clock { TravelMinutes }
+import ./clock { PositiveMinutes }
 
 // The stops are numbered first, in their order along the line, and then any other depots.
 pub type Place = Size
 
 // A road in one direction.
-pub data Road { from: Place, to: Place, minutes: TravelMinutes }
+pub data Road { from: Place, to: Place, minutes: PositiveMinutes }
 
 pub data NoRoad { from: Text, to: Text }
 
