@@ -3,6 +3,7 @@ import ./clock { ClockTime }
 import ./connections { ready_time }
 import ./day_file { BusEntry, DayFile, FlowEntry, ShiftsEntry }
 import ./draft { Duty }
+import ./hold_model
 import ./input { build_day }
 import ./line { Direction, Service }
 import ./model
@@ -197,6 +198,11 @@ fn trips_at(leaves: Int) -> List<Trip> {
 fn with_and_without_search(seed: u64) -> DayFile {
   file = each(random_file(seed), random_file_with_shifts(seed))
   DayFile { ..file, search_tries: each(file.search_tries, 0) }
+}
+
+test "by the model's rules, no trip is held too long" (seed: u64) {
+  file = with_and_without_search(seed)
+  expect hold_model.held_too_long(file, plan_day(build_day(file)).duties) == []
 }
 
 test "no bus is free for a trip that would let fewer travelers down" (seed: u64) {
