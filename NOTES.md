@@ -22,6 +22,7 @@ None.
 12. Everyone whom the plan makes miss a last train is counted and warned of, whatever later trains
     are listed.
 13. A poster names the nearest of the platforms at which a departure is listed.
+14. No trip is held too long, even to get more travelers there.
 
 ## Other rules
 - Every trip runs from one end to the other. An express calls nowhere between, and a stopping bus
@@ -36,6 +37,10 @@ None.
 - Travelers let a stopping bus go if an express with room for them gets there no later, and let an
   express go if a stopping bus with room gets there sooner. Buses that make the same trip together
   fill in their order in the file's `buses`.
+- Those in a group are alike. So an earlier trip would carry someone who's now left waiting if it
+  would take more than it now does of a group of whom some are left waiting.
+- A trip for nobody is held too long if, at any earlier time, it could carry someone who's left
+  waiting. One that its bus and drivers can do without is never a reason to hold another trip.
 - A road time that's given is used even if a chain of other roads would be quicker.
 - A poster shows an arriving train beside its first stopping bus, and beside its first express
   unless an earlier bus gets there no later. It isn't shown beside a bus that's more than `max_wait`

@@ -2,7 +2,7 @@
 import ./connections { ready_time }
 import ./day { Day }
 import ./draft { Draft, Duty }
-import ./duties { can_drive, earliest_after }
+import ./duties { can_drive, earliest_after, with_trip }
 import ./journeys { extra_minutes, missing_last_train }
 import ./line { Service, Trip, direction_between }
 import ./score { Score }
@@ -80,8 +80,7 @@ data Offer { trip: Trip, duty: Duty, rank: (Int, Int, Int) }
 fn offer_of(draft: Draft, at: Size, trip: Trip) -> Offer? {
   day = draft.day
   bus = day.buses[at]
-  var trips = draft.duties[at]
-  trips.insert(trips.partition_point(other => other.leaves < trip.leaves), trip)
+  trips = with_trip(draft.duties[at], trip)
   if not can_drive(day, bus, trips) { return none }
   duty = Duty { bus: at, trips }
   cost = draft.extra_cost(duty, try draft.shifts_for(duty))
@@ -151,9 +150,8 @@ fn add_if_it_helps(edit draft: Draft, trip: Trip) -> Bool {
 // Drops each trip that the plan is at least as good without.
 pub fn drop_spare_trips(edit draft: Draft) {
   for bus in 0..draft.duties.size {
-    for at in reverse 0..draft.duties[bus].size {
-      var trips = draft.duties[bus]
-      _ = trips.remove(at)
+    for spare in draft.duties[bus].reversed() {
+      trips = draft.duties[bus].filter(trip => trip != spare)
       _ = draft.try_change([Duty { bus, trips }], draft.score.worse_by(1))
     }
   }

@@ -2,11 +2,12 @@
 // and their drivers can drive get in.
 import ./day { Day }
 import ./duties { can_drive, is_drivable }
+import ./holds { first_release }
 import ./line { Direction, Trip, direction_between }
 import ./queues { Queues }
 import ./roster { cut_into_shifts }
 import ./score { Score, duty_cost, relief_cost, score_travelers }
-import ./seating { Run, Seating, seat, times_run }
+import ./seating { Run, Seating, filling_order, seat, times_run }
 import ./shift { Shift }
 import ./work_rules { is_staffed }
 
@@ -25,6 +26,7 @@ pub type Draft {
   queues: Queues,
   ways: List<OneWay>,
   fleet_cost: Int,
+  forbids_holds: Bool = false,  // whether no trip may be held too long
 }
   claim @duties.size == @day.buses.size
   claim every bus, trips in @duties { is_drivable(@day, @day.buses[bus], trips) }
@@ -127,10 +129,6 @@ fn Draft.timetable_with(self, change: [Duty], direction: Direction) -> List<Run>
   timetable
 }
 
-fn filling_order(day: Day, run: Run) -> (Int, Int, Int) {
-  (day.line.finish(run.trip), Int(run.trip.service), run.bus)
-}
-
 // One direction as it would be after a change.
 fn Draft.way_with(self, change: [Duty], direction: Direction) -> OneWay {
   proved require names_each_bus_once(change)
@@ -175,7 +173,8 @@ pub fn Draft.extra_cost(self, duty: Duty, shifts: [Shift]) -> Int {
 }
 
 // Makes a change if the buses and their drivers can drive it, and the score would then be below
-// `limit`. Returns whether it did.
+// `limit`. Returns whether it did. Once holds are forbidden, any trip that the change would leave
+// held too long is brought forward with it, and the score has to stay below `limit`.
 pub fn Draft.try_change(edit self, change: [Duty], limit: Score) -> Bool {
   proved require names_each_bus_once(change)
   claim if result { @score < limit } else { @score == old @score }
@@ -198,6 +197,11 @@ pub fn Draft.try_change(edit self, change: [Duty], limit: Score) -> Bool {
   inbound = @way_with(change, :inbound)
   score = total_score(outbound.score, inbound.score, fleet_cost)
   if score >= limit { return false }
+  if @forbids_holds
+      and score.left_waiting > 0
+      and @release_after(change, outbound.timetable + inbound.timetable) is some(release) {
+    return @try_change(with_duty(change, release), limit)
+  }
 
   for at, duty in change {
     invariant @shifts.size == @duties.size == @day.buses.size
@@ -216,6 +220,38 @@ pub fn Draft.try_change(edit self, change: [Duty], limit: Score) -> Bool {
   @fleet_cost = fleet_cost
   @score = score
   true
+}
+
+// `timetable` has the runs as they would be after the change.
+fn Draft.release_after(self, change: [Duty], timetable: [Run]) -> Duty? {
+  var duties = copy @duties
+  for duty in change { duties[duty.bus] = duty.trips }
+  first_release(@day, @queues, duties, seat(@day, @queues, timetable))
+}
+
+// The change with this duty too, in place of any that it has for the same bus.
+fn with_duty(change: [Duty], duty: Duty) -> List<Duty> {
+  claim if names_each_bus_once(change) { names_each_bus_once(result) }
+
+  var duties = copy change
+  match change.find_where(other => other.bus == duty.bus) {
+    some(at) => duties[at] = duty
+    none => duties.push(duty)
+  }
+
+  duties
+}
+
+// Brings forward each trip that's held too long, whatever that does to the score, and lets no later
+// change hold one. It ends because trips only get earlier or fewer.
+pub fn Draft.forbid_holds(edit self) {
+  while first_release(@day, @queues, @duties, @seating()) is some(release) {
+    if not @try_change([release], Score { unserved: Int.max_value() }) {
+      panic("a trip is only brought forward if its bus and drivers can work it")
+    }
+  }
+
+  @forbids_holds = true
 }
 
 pub fn Draft.lets_someone_down(self, direction: Direction) -> Bool {

@@ -1,5 +1,7 @@
 import ./input { build_day }
-import ./samples { draft_with, express, express_back, long_line_file, shuttle, small_day, stopping }
+import ./samples {
+  draft_with, express, express_back, long_line_file, long_line_with, shuttle, small_day, stopping,
+}
 
 const any_score = Score { unserved: Int.max_value() }
 
@@ -57,4 +59,16 @@ test "a change of driver costs as much as an hour's driving" {
   one_driver = draft_with(day, [shuttle([15, 30, 0])])
   two_drivers = draft_with(day, [shuttle([30, 15, 0])])
   expect two_drivers.score == one_driver.score.worse_by(60 * 7)
+}
+
+test "once holds are forbidden, a change that would cause one brings that trip forward" {
+  var day = build_day(long_line_with([(480, 5), (520, 20)], []))
+  day.buses.push(day.buses[0])
+  var draft = draft_with(day, [[], [express(520)]])
+  draft.forbid_holds()
+  expect draft.duties == [[], [express(520)]]
+
+  // The first bus would take the 20 for whom the second is waiting.
+  expect draft.try_change([Duty { bus: 0, trips: [express(520)] }], any_score)
+  expect draft.duties == [[express(520)], [express(480)]]
 }

@@ -64,3 +64,10 @@ pub fn driving_minutes(day: Day, bus: Bus, trips: [Trip]) -> Int {
 
   minutes + day.line.roads.minutes(place, bus.depot)
 }
+
+// These trips and one more, in order of time.
+pub fn with_trip(trips: [Trip], trip: Trip) -> List<Trip> {
+  var all = copy trips
+  all.insert(trips.partition_point(other => other.leaves < trip.leaves), trip)
+  all
+}

@@ -40,8 +40,17 @@ pub fn plan_day(take day: Day) -> Plan uses nothing {
 
   var draft = Draft(day)
   cover.add_trips(edit draft)
-  search.improve(edit draft)
+  search.improve(edit draft, draft.day.search_tries)
   tidy(edit draft)
+
+  // Holds are allowed until now, since the way to a plan that seats everyone may lead through them.
+  before = copy draft.duties
+  draft.forbid_holds()
+  if draft.duties != before {
+    search.improve(edit draft, draft.day.search_tries / 4)  // It only has to mend a good plan.
+    tidy(edit draft)
+  }
+
   Plan(draft)
 }
 

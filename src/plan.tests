@@ -209,6 +209,7 @@ test "no bus is free for a trip that would let fewer travelers down" (seed: u64)
   file = with_and_without_search(seed)
   plan = plan_day(build_day(file))
   var draft = draft_with(plan.day, plan.duties)
+  draft.forbid_holds()
   fewer = Score { ..draft.score, minutes: Int.min_value() }
   for bus, entry in file.buses {
     for leaves in entry.from.minute..entry.until.minute {
@@ -223,6 +224,7 @@ test "no bus is free for a trip that would let fewer travelers down" (seed: u64)
 test "every trip is worth running, and none would be better a minute earlier" (seed: u64) {
   plan = plan_day(build_day(with_and_without_search(seed)))
   var draft = draft_with(plan.day, plan.duties)
+  draft.forbid_holds()
   for bus, trips in plan.duties {
     for at in 0..trips.size {
       var shorter = copy trips, earlier = copy trips

@@ -1,8 +1,16 @@
 // Cuts a bus's duty into its drivers' shifts.
 import ./day { Bus, Day, ShiftRules }
+import ./duties { can_drive }
 import ./line { Trip }
 import ./shift { Shift, lay_out }
 import ./work_rules { is_roster, is_workable, takes_over, trips_in }
+
+// Whether the bus can drive these trips, and its drivers keep any rules that the day has for them.
+pub fn can_work(day: Day, bus: Bus, trips: [Trip]) -> Bool {
+  if not can_drive(day, bus, trips) { return false }
+  rules = day.shift_rules else return true
+  best_cut(possible_spans(day, rules, bus, trips), trips.size) is not none
+}
 
 // The fewest shifts that keep the rules, or none if the bus's drivers can't work these trips. Among
 // those, the longest shift is shortest, then the first change is earliest, and so on.

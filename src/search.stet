@@ -12,12 +12,11 @@ const seed = 1
 const max_allowance = 2000
 const tries_per_minute_allowed = 8
 
-pub fn improve(edit draft: Draft) {
+pub fn improve(edit draft: Draft, tries: Int) {
   claim draft.score <= old draft.score
 
   if draft.duties.is_empty() or draft.day.groups.is_empty() { return }
 
-  tries = draft.day.search_tries
   tries_per_trip = tries / (draft.duties.sum(trips => trips.size) + 1)
   first_allowance = min(tries_per_trip / tries_per_minute_allowed, max_allowance)
   var rng = random.new(seed), trial = copy draft
@@ -43,7 +42,7 @@ pub fn improve(edit draft: Draft) {
 pub fn bring_forward(edit draft: Draft) {
   for bus in 0..draft.duties.size {
     for at in 0..draft.duties[bus].size {
-      loop {
+      while at < draft.duties[bus].size {  // A release may drop a trip that's in its way.
         var trips = draft.duties[bus]
         trips[at].leaves -= 1
         if not draft.try_change([Duty { bus, trips }], draft.score) { break }

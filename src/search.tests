@@ -11,7 +11,7 @@ test "the search finds that one of two expresses has to be a stopping bus" {
   }
 
   expect draft.score.left_waiting == 37
-  improve(edit draft)
+  improve(edit draft, draft.day.search_tries)
   expect draft.score.left_waiting == 0
 }
 
@@ -27,7 +27,7 @@ test "the search lets no more travelers down, and keeps its running score true" 
   var draft = Draft(day)
   cover.add_trips(edit draft)
   unserved = draft.score.unserved
-  improve(edit draft)
+  improve(edit draft, draft.day.search_tries)
   expect draft.score.unserved <= unserved
 
   var afresh = score_travelers(day, day.groups.sum(group => group.count), draft.seating().runs)

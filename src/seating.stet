@@ -71,6 +71,10 @@ pub spec fn counts_everyone(day: Day, seating: Seating) -> Bool {
   }
 }
 
+pub fn filling_order(day: Day, run: Run) -> (Int, Int, Int) {
+  (day.line.finish(run.trip), Int(run.trip.service), run.bus)
+}
+
 // Fills the runs one after another. They should be in the order in which they reach the far end, so
 // that travelers let a stopping bus go if an express with room for them will overtake it.
 pub fn seat(day: Day, queues: Queues, timetable: [Run]) -> Seating {
@@ -98,6 +102,35 @@ pub fn seat(day: Day, queues: Queues, timetable: [Run]) -> Seating {
   }
 
   seating
+}
+
+// Who would board one more run, out of those who are left waiting or on runs that fill after it.
+pub fn rides_if_added(day: Day, queues: Queues, seating: Seating, added: Run) -> List<Ride> {
+  order = filling_order(day, added)
+  var waiting = copy seating.left_waiting
+  for run in seating.runs {
+    // Nobody could take either of two trips that leave more than the longest wait apart.
+    if (run.trip.leaves - added.trip.leaves).abs() > day.max_wait { continue }
+    if filling_order(day, run) < order { continue }
+    for ride in run.rides { waiting[ride.group] += ride.count }
+  }
+
+  board(day, queues, added.trip, day.buses[added.bus].seats, edit waiting)
+}
+
+// Whether anyone who's left waiting could ride on this trip, if it had room.
+pub fn meets_anyone_left(day: Day, queues: Queues, seating: Seating, trip: Trip) -> Bool {
+  for stop in 0..day.line.stops.size {
+    if not day.line.calls_at(trip, stop) { continue }
+    leaves = day.line.departure(trip, stop)
+    for queued in queues.between(stop, trip.direction, leaves - day.max_wait, leaves) {
+      if seating.left_waiting[queued.group] > 0 and can_ride(day, trip, queued.group) {
+        return true
+      }
+    }
+  }
+
+  false
 }
 
 // Takes on travelers at each stop of one trip, for as long as there are seats.
