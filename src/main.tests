@@ -1072,3 +1072,44 @@ test "a bus may wait for travelers whom it carries, though others give up" with 
 
     """
 }
+
+test "a drive back runs as a trip for nobody, so that drivers can change" with scenarios {
+  source = a_to_b(
+    `{"07:00": 20, "09:00": 20, "11:00": 20, "13:00": 20, `
+      + `"15:00": 20, "17:00": 20, "19:00": 20, "21:00": 20}`,
+    bus: `, "drivers": 2`,
+    rules: `, "shifts": {"relief_at": ["B"]}`,
+  )
+  expect printed_for(source, "--only delays", exit_code: 0) == """
+    EXTRA JOURNEY TIME
+    No trains between A and B, Saturday 2027-03-13
+    ==============================================
+
+    From  To  Travelers  Least  Average  Most  Left waiting  Too late
+    A     B         160    +20      +20   +20             0         0
+
+    Minutes more than the usual journey by rail, with walks and waits. They don't
+    cover travelers who are left waiting or are too late for their last train.
+
+    """
+}
+
+test "so does the drive home that a bus's only trip brings about" with scenarios {
+  source = a_to_b(
+    `{"08:00": 20}`,
+    bus: `, "drivers": 2`,
+    rules: `, "shifts": {"max_shift": 100, "sign_on": 15, "sign_off": 10}`,
+  )
+  expect printed_for(source, "--only delays", exit_code: 0) == """
+    EXTRA JOURNEY TIME
+    No trains between A and B, Saturday 2027-03-13
+    ==============================================
+
+    From  To  Travelers  Least  Average  Most  Left waiting  Too late
+    A     B          20    +20      +20   +20             0         0
+
+    Minutes more than the usual journey by rail, with walks and waits. They don't
+    cover travelers who are left waiting or are too late for their last train.
+
+    """
+}
