@@ -7,11 +7,13 @@ import ./hold_model
 import ./input { build_day }
 import ./line { Direction, Service }
 import ./model
-import ./random_days { random_file, random_file_with_shifts }
+import ./queues { Queues }
+import ./random_days { random_file, random_file_with_empty_drives, random_file_with_shifts }
 import ./samples {
   draft_with, express, long_line_with, plan_with, shuttle, small_file, stopping, turning_up,
 }
-import ./score { Score }
+import ./score { Score, score_travelers }
+import ./seating { filling_order, seat }
 import ./shift_model
 
 test "by the model's clock, no bus is ever late" (seed: u64) {
@@ -216,6 +218,57 @@ test "no bus is free for a trip that would let fewer travelers down" (seed: u64)
       for trip in trips_at(leaves) {
         trips = (plan.duties[bus] + [trip]).sorted_by(one => one.leaves)
         expect not draft.try_change([Duty { bus, trips }], fewer)
+      }
+    }
+  }
+}
+
+// Every trip that could run in place of one of the bus's empty drives between the ends.
+fn trips_for_nobody(day: Day, bus: Size, trips: [Trip]) -> List<Trip> {
+  line = day.line
+  depot = day.buses[bus].depot
+  var found = List<Trip>()
+  for gap in 0..=trips.size {
+    (from, free) = trips.get(gap - 1)
+        .map(last => (line.terminus(last.direction), line.finish(last)))
+      else (depot, day.buses[bus].from)
+    (to, due) = trips.get(gap).map(next => (line.origin(next.direction), next.leaves))
+      else (depot, day.buses[bus].until)
+    if due < free { return [] }
+    for leaves in free..due {
+      found.append(trips_at(leaves).filter(trip => {
+        line.origin(trip.direction) == from and line.terminus(trip.direction) == to
+      }))
+    }
+  }
+
+  found
+}
+
+// How many wouldn't get there if the plan had one more run, whether or not its bus could make it.
+fn unserved_with(plan: Plan, queues: Queues, added: Run) -> Int {
+  day = plan.day
+  runs = (plan.seating.runs + [added]).sorted_by(run => filling_order(day, run))
+  score_travelers(day, day.groups.sum(group => group.count), seat(day, queues, runs).runs).unserved
+}
+
+test "no trip for nobody would let a bus get more travelers there" (seed: u64) {
+  set_time_limit(120s)
+  file = each(random_file_with_empty_drives(seed), random_file(seed))
+  plan = plan_day(build_day(file))
+  queues = Queues(plan.day)
+  var draft = draft_with(plan.day, plan.duties)
+  draft.forbid_holds()
+  fewer = Score { unserved: draft.score.unserved, left_waiting: Int.min_value() }
+  for bus, entry in file.buses {
+    for leaves in entry.from.minute..entry.until.minute {
+      for trip in trips_at(leaves) {
+        if unserved_with(plan, queues, Run { bus, trip }) >= fewer.unserved { continue }
+        one_more = (plan.duties[bus] + [trip]).sorted_by(one => one.leaves)
+        for empty in trips_for_nobody(plan.day, bus, one_more) {
+          trips = (one_more + [empty]).sorted_by(one => one.leaves)
+          expect not draft.try_change([Duty { bus, trips }], fewer)
+        }
       }
     }
   }

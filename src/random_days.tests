@@ -60,6 +60,21 @@ pub fn random_file_with_shifts(seed: u64) -> DayFile {
   DayFile { ..file, shifts }
 }
 
+// The same day again, with one or two buses that have drivers to spare but few chances to change
+// them. Travelers mostly go one way, so the buses drive back empty.
+pub fn random_file_with_empty_drives(seed: u64) -> DayFile {
+  var file = random_file_with_shifts(seed), rng = random.new(seed ^ 1)
+  file.buses.truncate(rng.between(1, 2))
+  for edit bus in file.buses { bus.drivers = rng.between(2, 3) }
+  file.travelers.retain(flow => flow.from < flow.to or rng.chance(0.2))
+  if edit file.shifts is some(shifts) {
+    shifts.max_shift = rng.between(6, 20) * 5
+    if rng.chance(0.5) { shifts.relief_at = [file.stops[file.stops.size - 1].name] }
+  }
+
+  file
+}
+
 // Moves the first bus to a depot off the line. Its roads may make a shortcut between two stops.
 fn Maker.add_garage(edit self, edit file: DayFile) {
   file.buses[0].depot = "Garage"
