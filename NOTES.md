@@ -28,9 +28,9 @@ None.
 - Every trip runs from one end to the other. An express calls nowhere between, and a stopping bus
   calls everywhere. If there are no stops between the ends, every bus is an express.
 - Buses are planned only for expected travelers, so a train that brings none gets no bus of its own.
-  With `shifts`, a trip may run for nobody in place of an empty drive, so that drivers can change or
-  pause before it, if the search comes across one that seats more travelers or costs less. It's on
-  the posters like any other trip.
+  A trip may run for nobody in place of an empty drive between the ends, as when drivers need to
+  change or pause before it. One that only saves cost runs if the search comes across it. Its time
+  is the planner's choice, and it's on the posters like any other trip.
 - Travelers board in the order in which they're ready, and among equals the shorter journey first.
   Any tie that's left goes by their order in the file's `travelers`, with `off_trains` before
   `at_stop`. A group may be split between buses. Nobody stands.

@@ -121,18 +121,25 @@ fn first_offer(draft: Draft, at: Size, wanted: Trip, earliest: Int, pauses: [Int
 // Tries every trip that anyone could board, in each direction where someone is let down, and keeps
 // those that help. Unlike add_trips, it never makes the plan worse.
 pub fn fetch_the_rest(edit draft: Draft) {
-  // Those who are let down come first, but a bus for the others may free seats for them.
+  for trip in boardable_trips(draft) {
+    while draft.lets_someone_down(trip.direction) and add_if_it_helps(edit draft, trip) {}
+  }
+}
+
+// Those for travelers who are let down come first, but a bus for the others may free seats for
+// them.
+pub fn boardable_trips(draft: Draft) -> List<Trip> {
   needs = needs_of(draft)
-  var tried = Set<Trip>()
+  var trips = Set<Trip>()
   for group in by_urgency(draft.day).sorted_by(group => needs[group] is :nothing) {
     for wanted in trips_to_meet(draft.day, group) {
       for wait in 0..=draft.day.max_wait {
-        trip = Trip { ..wanted, leaves: wanted.leaves + wait }
-        if not tried.add(trip) { continue }
-        while draft.lets_someone_down(trip.direction) and add_if_it_helps(edit draft, trip) {}
+        _ = trips.add(Trip { ..wanted, leaves: wanted.leaves + wait })
       }
     }
   }
+
+  trips.keys()
 }
 
 // Gives the trip to the largest free bus if fewer travelers are then let down, and says if it did.

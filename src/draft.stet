@@ -254,6 +254,11 @@ pub fn Draft.forbid_holds(edit self) {
   @forbids_holds = true
 }
 
+// Whether more travelers in this direction would get there, if the bus could work this duty.
+pub fn Draft.gets_more_there(self, duty: Duty, direction: Direction) -> Bool {
+  @way_with([duty], direction).score.unserved < @ways[Int(direction)].score.unserved
+}
+
 pub fn Draft.lets_someone_down(self, direction: Direction) -> Bool {
   @ways[Int(direction)].score.unserved > 0
 }

@@ -71,3 +71,7 @@ pub fn with_trip(trips: [Trip], trip: Trip) -> List<Trip> {
   all.insert(trips.partition_point(other => other.leaves < trip.leaves), trip)
   all
 }
+
+pub fn overlaps(day: Day, a: Trip, b: Trip) -> Bool {
+  a.leaves < day.line.finish(b) and b.leaves < day.line.finish(a)
+}

@@ -3,7 +3,7 @@ import random { Rng }
 import ./cover { trip_to_meet }
 import ./day { Day, ShiftRules }
 import ./draft { Draft, Duty, names_each_bus_once }
-import ./duties { earliest_after }
+import ./duties { earliest_after, overlaps }
 import ./line { Service, Trip }
 import ./shift { useful_pauses }
 
@@ -88,10 +88,6 @@ fn make_room_for(day: Day, edit duty: Duty, trip: Trip) -> List<Trip> {
   duty.trips.retain(each => not overlaps(day, each, trip))
   insert_in_order(edit duty, trip)
   displaced
-}
-
-fn overlaps(day: Day, a: Trip, b: Trip) -> Bool {
-  a.leaves < day.line.finish(b) and b.leaves < day.line.finish(a)
 }
 
 // Each bus drives the rest of the other's day, from `time` on.

@@ -3,6 +3,7 @@ import ./cover
 import ./day { Day }
 import ./draft { Draft }
 import ./duties { is_drivable }
+import ./last_resort
 import ./line { Trip }
 import ./search
 import ./seating { Run, Seating, counts_everyone, is_within_capacity, suits, times_run }
@@ -42,16 +43,21 @@ pub fn plan_day(take day: Day) -> Plan uses nothing {
   cover.add_trips(edit draft)
   search.improve(edit draft, draft.day.search_tries)
   tidy(edit draft)
+  finish(edit draft)
+  Plan(draft)
+}
 
-  // Holds are allowed until now, since the way to a plan that seats everyone may lead through them.
+// Leaves no trip held too long, and none that the last resort would add. Holds are allowed until
+// now, since the way to a plan that seats everyone may lead through them.
+fn finish(edit draft: Draft) {
   before = copy draft.duties
   draft.forbid_holds()
-  if draft.duties != before {
-    search.improve(edit draft, draft.day.search_tries / 4)  // It only has to mend a good plan.
-    tidy(edit draft)
-  }
+  _ = last_resort.add_trips(edit draft)
+  if draft.duties == before { return }
 
-  Plan(draft)
+  search.improve(edit draft, draft.day.search_tries / 4)  // It only has to mend a good plan.
+  tidy(edit draft)
+  while last_resort.add_trips(edit draft) { tidy(edit draft) }
 }
 
 // Each of these passes can make work for the others. The rounds end because each change lowers the
