@@ -1,7 +1,9 @@
 # Notes
 
 ## Open questions
-None.
+- Should two of a bus's trips count as held too long if they could only leave earlier together? The
+  rule moves one trip at a time, so today they don't. A trip with one traveler may be held for 30
+  minutes, so that the bus is too late for a queue of 50 at the other end, and seats 51 others.
 
 ## Rules that must always hold
 1. A connection is advertised only if it allows the full walking time and margin.

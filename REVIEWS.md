@@ -1,4 +1,6 @@
 # Reviews
+Bugs 1 to 3 below have since been fixed, and a night at the station now counts as missing the last
+train. The owner settled the other questions as the program works today.
 
 ## 2027-01-08, at 02116f2
 Two bugs, both seen in the built program. I found no panic, no connection that's too tight, no
