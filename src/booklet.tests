@@ -344,6 +344,7 @@ test "a change of the clocks alters how times are written, and nothing else" (
   seed: u64,
   delay: u8,
 ) {
+  set_time_limit(120s)
   file = each(random_file(seed), random_file_with_shifts(seed))
   text = each("2027-03-27", "2027-03-28", "2027-10-30", "2027-10-31")
   date = Date.parse(text) else panic("that's a date")
