@@ -1,15 +1,11 @@
 # Notes
 
-## Open questions
-- Should two of a bus's trips count as held too long if they could only leave earlier together? The
-  rule moves one trip at a time, so today they don't. A trip with one traveler may be held for 30
-  minutes, so that the bus is too late for a queue of 50 at the other end, and seats 51 others.
-
 ## Rules that must always hold
 1. A connection is advertised only if it allows the full walking time and margin.
 2. Every expected traveler is seated or counted as left waiting, and nobody is counted twice.
 3. No bus carries more travelers than it has seats, on any part of its trip.
-4. Each bus can reach its next trip before that trip leaves, and is back at its depot in time.
+4. Each bus can reach its next trip before that trip leaves, and is back at its depot in time,
+   whatever breaks and handovers its drivers need.
 5. Nobody is counted as seated on a bus that leaves before they can get to it, or that doesn't go
    where they're going.
 6. The same file always gives the same plan, so posters and driver sheets agree even if they're
@@ -17,14 +13,18 @@
 7. With `shifts`, no driver drives longer than `max_spell` without a break or works longer than
    `max_shift`, and no bus needs more drivers than it has. These limits outrank travelers.
 8. Every trip and empty drive is on exactly one sheet.
-9. Breaks and handovers never make a bus late for its next trip or its depot.
-10. With `shifts`, each bus that's used is signed on once by its first driver and signed off once by
-    its last, for the full minutes.
-11. A shift starts and ends at the same times on its sheet and on the SHIFTS page.
-12. Everyone whom the plan makes miss a last train is counted and warned of, whatever later trains
+9. With `shifts`, each bus that's used is signed on once by its first driver and signed off once by
+   its last, and never at a change of driver, even at the depot. Signing on ends as the bus leaves
+   its depot, or as the turnaround begins if its first trip starts there. Signing off begins when
+   it's back. Both take their full minutes even if the clocks change meanwhile, also in a night
+   before or after the file's own times.
+10. A shift starts and ends at the same times on its sheet and on the SHIFTS page.
+11. Everyone whom the plan makes miss a last train is counted and warned of, whatever later trains
     are listed.
-13. A poster names the nearest of the platforms at which a departure is listed.
-14. No trip is held too long, even to get more travelers there.
+12. A departure may be listed more than once, with the same train, time and destination. Travelers
+    use the platform with the shortest walk, or among equals the first listed, and a poster names
+    that one.
+13. No trip is held too long, even to get more travelers there.
 
 ## Other rules
 - Every trip runs from one end to the other. An express calls nowhere between, and a stopping bus
@@ -58,8 +58,6 @@
 - Each day's file is planned alone. If a bus's hours in Saturday's file run into its hours in
   Sunday's, the two plans can use it at the same time.
 - A poster advertises a connection even to a bus that's expected to be full.
-- A departure may be listed twice, with the same train, time and destination. If it's at two
-  platforms, the shorter walk is used, or among equals the first listed.
 
 With `shifts`:
 - Driving is a sheet's minutes on the road, so it includes dwells and empty drives. A spell is the
@@ -71,23 +69,13 @@ With `shifts`:
 - A bus leaves its depot as late as possible, and never early for a break before its first trip. It
   makes each later empty drive at once, unless that would take the spell past `max_spell`. Then the
   driver first pauses just long enough to complete a break.
-- A bus's first shift starts `sign_on` minutes before it leaves its depot, or before the turnaround
-  if its first trip starts there. Its last shift ends `sign_off` minutes after it's back. Nothing is
-  added at a change of driver, even at the depot.
-- Signing on and off is part of the shift, so it counts toward `max_shift` and in choosing the cut.
-  It isn't driving, costs nothing in the score, and is never a break or part of one. It may fall
-  outside the bus's `from` and `until`.
-- Signing on and off takes its full minutes even if the clocks change meanwhile, also in a night
-  before or after the file's own times.
 - Drivers change only between trips, at a `relief_at` stop, in a pause of at least `handover` before
   a trip. The old shift ends as that pause begins, and the new one starts `handover` minutes before
   it ends. That pause is nobody's break. Drivers never change before an empty drive, so the last
   trip's driver takes the bus home. With an empty `relief_at`, they never change at all.
 - A duty is cut into the fewest shifts. Among those cuts, the longest shift is shortest, then the
   first change is earliest, then the second, and so on.
-- The planner holds a trip, changes driver or sends another bus before it leaves anyone waiting.
+- The planner delays a trip, changes driver or sends another bus before it leaves anyone waiting.
   Each change of driver costs as much as 60 minutes of driving.
 - A sheet lists each pause that completes a break or counts as a first part, at its full length. It
   says `Part break` for one that's shorter than `break_minutes`.
-- A sheet lists signing on before its breaks and signing off after them, unless the minutes are 0.
-  Its table has no row for either, and its first Arrive is the bus's own time.
