@@ -51,7 +51,7 @@ fn gets_there(day: Day, group: Size, trip: Trip) -> Bool {
 }
 
 // Goes through the day, and sends buses for each group until it needs nothing or no bus can help.
-pub fn add_trips(edit draft: Draft) {
+pub fn meet_each_group(edit draft: Draft) {
   var needs = needs_of(draft)
   for group in by_urgency(draft.day) {
     while needs[group] is not :nothing and send_bus(edit draft, group, needs[group]) {
@@ -74,10 +74,10 @@ fn send_bus(edit draft: Draft, group: Size, need: Need) -> Bool {
 }
 
 // A duty with one more trip in it. A lower rank is better.
-data Offer { trip: Trip, duty: Duty, rank: (Int, Int, Int) }
+pub data Offer { trip: Trip, duty: Duty, rank: (Int, Int, Int) }
 
 // None if the bus isn't free for the trip, or its drivers can't add it to their work.
-fn offer_of(draft: Draft, at: Size, trip: Trip) -> Offer? {
+pub fn offer_of(draft: Draft, at: Size, trip: Trip) -> Offer? {
   day = draft.day
   bus = day.buses[at]
   trips = with_trip(draft.duties[at], trip)
@@ -118,16 +118,8 @@ fn first_offer(draft: Draft, at: Size, wanted: Trip, earliest: Int, pauses: [Int
   none
 }
 
-// Tries every trip that anyone could board, in each direction where someone is let down, and keeps
-// those that help. Unlike add_trips, it never makes the plan worse.
-pub fn fetch_the_rest(edit draft: Draft) {
-  for trip in boardable_trips(draft) {
-    while draft.lets_someone_down(trip.direction) and add_if_it_helps(edit draft, trip) {}
-  }
-}
-
-// Those for travelers who are let down come first, but a bus for the others may free seats for
-// them.
+// Every trip that anyone could board. Those for travelers who are let down come first, but a bus
+// for the others may free seats for them.
 pub fn boardable_trips(draft: Draft) -> List<Trip> {
   needs = needs_of(draft)
   var trips = Set<Trip>()
@@ -140,18 +132,6 @@ pub fn boardable_trips(draft: Draft) -> List<Trip> {
   }
 
   trips.keys()
-}
-
-// Gives the trip to the largest free bus if fewer travelers are then let down, and says if it did.
-fn add_if_it_helps(edit draft: Draft, trip: Trip) -> Bool {
-  var offers = List<Offer>()
-  for bus in 0..draft.duties.size {
-    if offer_of(draft, bus, trip) is some(offer) { offers.push(offer) }
-  }
-
-  // Trying each of a large fleet's idle buses would take longer than the whole search.
-  offer = offers.min_by(one => (-draft.day.buses[one.duty.bus].seats, one.rank)) else return false
-  draft.try_change([offer.duty], Score { ..draft.score, minutes: Int.min_value() })
 }
 
 // Drops each trip that the plan is at least as good without.

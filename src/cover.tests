@@ -14,7 +14,7 @@ test "a crowded arrival gets as many buses as it needs, or as there are" {
   day.groups.truncate(1)
   day.groups[0].count = crowd
   var draft = Draft(day)
-  add_trips(edit draft)
+  meet_each_group(edit draft)
   expect draft.duties.flat_map(trips => trips) == List.filled(buses, express(485))
   expect draft.score.left_waiting == left
 }
@@ -25,7 +25,7 @@ test "a bus that can't be on time comes as soon as it can, within the longest wa
   day.groups.truncate(1)
   for edit bus in day.buses { bus.from = available_from }
   var draft = Draft(day)
-  add_trips(edit draft)
+  meet_each_group(edit draft)
   expect draft.duties == [[], List.filled(trips, express(515))]
 }
 
@@ -44,7 +44,7 @@ test "travelers who'd miss their last train get another bus, if one can make it"
   day.buses[1].from = available_from
   var draft = Draft(day)
   expect draft.try_change([Duty { bus: 0, trips: [stopping(515)] }], draft.score)
-  add_trips(edit draft)
+  meet_each_group(edit draft)
   expect draft.duties[1] == List.filled(trips, express(514))
   expect draft.score.unserved == 20 - 20 * trips
 }
@@ -56,6 +56,6 @@ test "a trip is held for a handover or a break, within the longest wait" {
   day.buses[0].drivers = drivers
   day.max_wait = max_wait
   var draft = Draft(day)
-  add_trips(edit draft)
+  meet_each_group(edit draft)
   expect draft.duties == [trips]
 }

@@ -3,7 +3,7 @@ import ./cover
 import ./day { Day }
 import ./draft { Draft }
 import ./duties { is_drivable }
-import ./last_resort
+import ./extra_trips
 import ./line { Trip }
 import ./search
 import ./seating { Run, Seating, counts_everyone, is_within_capacity, suits, times_run }
@@ -40,7 +40,7 @@ pub fn plan_day(take day: Day) -> Plan uses nothing {
   claim identical(result.day, old day)
 
   var draft = Draft(day)
-  cover.add_trips(edit draft)
+  cover.meet_each_group(edit draft)
   search.improve(edit draft, draft.day.search_tries)
   tidy(edit draft)
   finish(edit draft)
@@ -52,12 +52,12 @@ pub fn plan_day(take day: Day) -> Plan uses nothing {
 fn finish(edit draft: Draft) {
   before = copy draft.duties
   draft.forbid_holds()
-  _ = last_resort.add_trips(edit draft)
+  _ = extra_trips.offer(edit draft, to: :every_bus)
   if draft.duties == before { return }
 
   search.improve(edit draft, draft.day.search_tries / 4)  // It only has to mend a good plan.
   tidy(edit draft)
-  while last_resort.add_trips(edit draft) { tidy(edit draft) }
+  while extra_trips.offer(edit draft, to: :every_bus) { tidy(edit draft) }
 }
 
 // Each of these passes can make work for the others. The rounds end because each change lowers the
@@ -67,7 +67,7 @@ fn tidy(edit draft: Draft) {
     before = copy draft.duties
     cover.drop_spare_trips(edit draft)
     search.bring_forward(edit draft)
-    cover.fetch_the_rest(edit draft)
+    _ = extra_trips.offer(edit draft, to: :largest_free_bus)
     if draft.duties == before { return }
   }
 }

@@ -25,7 +25,7 @@ test "a late trip is brought forward to meet its train, and no further" {
 test "the search lets no more travelers down, and keeps its running score true" (day_seed: u64) {
   day = build_day(each(random_file(day_seed), random_file_with_shifts(day_seed)))
   var draft = Draft(day)
-  cover.add_trips(edit draft)
+  cover.meet_each_group(edit draft)
   unserved = draft.score.unserved
   improve(edit draft, draft.day.search_tries)
   expect draft.score.unserved <= unserved

@@ -1,51 +1,15 @@
-// The planner's last try for those whom it lets down. It offers each trip that could help to every
-// bus, which may run one of its empty drives as a trip for nobody. Drivers can change or pause
+// Runs a bus's empty drive between the ends as a trip for nobody. Drivers can change or pause
 // before such a trip, as they can't before an empty drive.
-import ./cover { boardable_trips }
 import ./day { Bus, Day }
 import ./draft { Draft, Duty }
-import ./duties { overlaps, with_trip }
+import ./duties { with_trip }
 import ./line { Trip, direction_between }
 import ./roster { can_work }
-import ./score { Score }
 import ./shift { useful_pauses }
-
-// Returns whether it got anyone more there.
-pub fn add_trips(edit draft: Draft) -> Bool {
-  unserved = draft.score.unserved
-  for trip in boardable_trips(draft) {
-    while draft.lets_someone_down(trip.direction) and give_to_any_bus(edit draft, trip) {}
-  }
-
-  draft.score.unserved < unserved
-}
-
-fn give_to_any_bus(edit draft: Draft, trip: Trip) -> Bool {
-  limit = Score { unserved: draft.score.unserved, left_waiting: Int.min_value() }
-
-  // To travelers, buses differ only in their seats, and in how many on the same trip fill first.
-  var helps = Map<(Int, Int), Bool>(), ahead = 0
-  for bus in 0..draft.duties.size {
-    if draft.duties[bus].has(trip) { ahead += 1 }
-    if draft.duties[bus].any(other => overlaps(draft.day, other, trip)) { continue }
-    duty = Duty { bus, trips: with_trip(draft.duties[bus], trip) }
-    kind = (Int(draft.day.buses[bus].seats), ahead)
-    if not helps.get_or_insert_by(kind, () => draft.gets_more_there(duty, trip.direction)) {
-      continue
-    }
-
-    if draft.try_change([duty], limit) { return true }
-    for longer in with_a_trip_for_nobody(draft, duty) {
-      if draft.try_change([longer], limit) { return true }
-    }
-  }
-
-  false
-}
 
 // Every way for the bus and its drivers to work the duty with one empty drive run as a trip. The
 // cheapest come first, and then those that keep drivers at work for the least time.
-fn with_a_trip_for_nobody(draft: Draft, duty: Duty) -> List<Duty> {
+pub fn with_a_trip_for_nobody(draft: Draft, duty: Duty) -> List<Duty> {
   day = draft.day
   bus = day.buses[duty.bus]
   var ranked = List<((Int, Int), Duty)>()
