@@ -133,13 +133,3 @@ pub fn boardable_trips(draft: Draft) -> List<Trip> {
 
   trips.keys()
 }
-
-// Drops each trip that the plan is at least as good without.
-pub fn drop_spare_trips(edit draft: Draft) {
-  for bus in 0..draft.duties.size {
-    for spare in draft.duties[bus].reversed() {
-      trips = draft.duties[bus].filter(trip => trip != spare)
-      _ = draft.try_change([Duty { bus, trips }], draft.score.worse_by(1))
-    }
-  }
-}

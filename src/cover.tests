@@ -29,13 +29,6 @@ test "a bus that can't be on time comes as soon as it can, within the longest wa
   expect draft.duties == [[], List.filled(trips, express(515))]
 }
 
-test "a trip that nobody needs is dropped, and one that somebody needs is kept" {
-  var draft = Draft(small_day())
-  expect draft.try_change([Duty { bus: 0, trips: [express(485), express(600)] }], draft.score)
-  drop_spare_trips(edit draft)
-  expect draft.duties[0] == [express(485)]
-}
-
 test "travelers who'd miss their last train get another bus, if one can make it" {
   (available_from, trips) = each((509, 1), (510, 0))
   var day = small_day()

@@ -8,6 +8,7 @@ import ./line { Trip }
 import ./search
 import ./seating { Run, Seating, counts_everyone, is_within_capacity, suits, times_run }
 import ./shift { Shift }
+import ./tidying { tidy }
 import ./work_rules { is_staffed }
 
 pub type Plan {
@@ -39,37 +40,27 @@ pub type Plan {
 pub fn plan_day(take day: Day) -> Plan uses nothing {
   claim identical(result.day, old day)
 
+  // Sending buses to one group after another makes a first plan, which the search then reshapes.
   var draft = Draft(day)
   cover.meet_each_group(edit draft)
   search.improve(edit draft, draft.day.search_tries)
   tidy(edit draft)
-  finish(edit draft)
+
+  // Trips may be held too long until now, since the way to a plan that seats everyone may lead
+  // through such plans. Offering trips to every bus is slow, so that has waited too.
+  searched = copy draft.duties
+  draft.forbid_holds()
+  _ = extra_trips.offer(edit draft, to: :every_bus)
+  if draft.duties != searched { settle(edit draft) }
   Plan(draft)
 }
 
-// Leaves no trip held too long, and none that the last resort would add. Holds are allowed until
-// now, since the way to a plan that seats everyone may lead through them.
-fn finish(edit draft: Draft) {
-  before = copy draft.duties
-  draft.forbid_holds()
-  _ = extra_trips.offer(edit draft, to: :every_bus)
-  if draft.duties == before { return }
-
-  search.improve(edit draft, draft.day.search_tries / 4)  // It only has to mend a good plan.
+// Fits the rest of a good plan around trips that were brought forward or added, which takes only a
+// short search. It ends when no bus has an extra trip that would get more travelers there.
+fn settle(edit draft: Draft) {
+  search.improve(edit draft, draft.day.search_tries / 4)
   tidy(edit draft)
   while extra_trips.offer(edit draft, to: :every_bus) { tidy(edit draft) }
-}
-
-// Each of these passes can make work for the others. The rounds end because each change lowers the
-// score, or keeps it and removes a trip.
-fn tidy(edit draft: Draft) {
-  loop {
-    before = copy draft.duties
-    cover.drop_spare_trips(edit draft)
-    search.bring_forward(edit draft)
-    _ = extra_trips.offer(edit draft, to: :largest_free_bus)
-    if draft.duties == before { return }
-  }
 }
 
 pub fn Plan.new(draft: Draft) -> Plan {

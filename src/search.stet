@@ -37,16 +37,3 @@ pub fn improve(edit draft: Draft, tries: Int) {
     draft.score,
   )
 }
-
-// Moves each trip earlier for as long as that helps, since random changes leave some a little late.
-pub fn bring_forward(edit draft: Draft) {
-  for bus in 0..draft.duties.size {
-    for at in 0..draft.duties[bus].size {
-      while at < draft.duties[bus].size {  // A release may drop a trip that's in its way.
-        var trips = draft.duties[bus]
-        trips[at].leaves -= 1
-        if not draft.try_change([Duty { bus, trips }], draft.score) { break }
-      }
-    }
-  }
-}

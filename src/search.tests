@@ -15,13 +15,6 @@ test "the search finds that one of two expresses has to be a stopping bus" {
   expect draft.score.left_waiting == 0
 }
 
-test "a late trip is brought forward to meet its train, and no further" {
-  var draft = Draft(small_day())
-  expect draft.try_change([Duty { bus: 0, trips: [stopping(493)] }], draft.score)
-  bring_forward(edit draft)
-  expect draft.duties[0] == [stopping(485)]
-}
-
 test "the search lets no more travelers down, and keeps its running score true" (day_seed: u64) {
   day = build_day(each(random_file(day_seed), random_file_with_shifts(day_seed)))
   var draft = Draft(day)
