@@ -106,8 +106,8 @@ fn offers_for(draft: Draft, group: Size) -> List<Offer> {
   offers
 }
 
-// The bus could leave at `earliest`. The trip is held for the first of the pauses that its drivers
-// can manage with.
+// The bus could leave at `earliest`. The trip is delayed by the first of the pauses that its
+// drivers can manage with.
 fn first_offer(draft: Draft, at: Size, wanted: Trip, earliest: Int, pauses: [Int]) -> Offer? {
   for pause in pauses {
     leaves = max(wanted.leaves, earliest + pause)

@@ -42,7 +42,7 @@ test "travelers who'd miss their last train get another bus, if one can make it"
   expect draft.score.unserved == 20 - 20 * trips
 }
 
-test "a trip is held for a handover or a break, within the longest wait" {
+test "a trip is delayed for a handover or a break, within the longest wait" {
   (drivers, max_wait, trips) =
     each((2, 45, shuttle([0, 0, 10])), (1, 45, shuttle([0, 0, 45])), (1, 44, shuttle([0, 0])))
   var day = build_day(long_line_with([(480, 10), (670, 10)], [(575, 10), (765, 10)]))

@@ -2,7 +2,7 @@
 // and their drivers can drive get in.
 import ./day { Day }
 import ./duties { can_drive, is_drivable }
-import ./holds { first_release }
+import ./holds { bring_one_forward }
 import ./line { Direction, Trip, direction_between }
 import ./queues { Queues }
 import ./roster { cut_into_shifts }
@@ -26,7 +26,7 @@ pub type Draft {
   queues: Queues,
   ways: List<OneWay>,
   fleet_cost: Int,
-  forbids_holds: Bool = false,  // whether no trip may be held too long
+  forbids_holding_too_long: Bool = false,
 }
   claim @duties.size == @day.buses.size
   claim every bus, trips in @duties { is_drivable(@day, @day.buses[bus], trips) }
@@ -173,8 +173,8 @@ pub fn Draft.extra_cost(self, duty: Duty, shifts: [Shift]) -> Int {
 }
 
 // Makes a change if the buses and their drivers can drive it, and the score would then be below
-// `limit`. Returns whether it did. Once holds are forbidden, any trip that the change would leave
-// held too long is brought forward with it, and the score has to stay below `limit`.
+// `limit`. Returns whether it did. Once no trip may be held too long, any that would be is brought
+// forward with the change, and the score has to stay below `limit`.
 pub fn Draft.try_change(edit self, change: [Duty], limit: Score) -> Bool {
   proved require names_each_bus_once(change)
   claim if result { @score < limit } else { @score == old @score }
@@ -197,10 +197,10 @@ pub fn Draft.try_change(edit self, change: [Duty], limit: Score) -> Bool {
   inbound = @way_with(change, :inbound)
   score = total_score(outbound.score, inbound.score, fleet_cost)
   if score >= limit { return false }
-  if @forbids_holds
+  if @forbids_holding_too_long
       and score.left_waiting > 0
-      and @release_after(change, outbound.timetable + inbound.timetable) is some(release) {
-    return @try_change(with_duty(change, release), limit)
+      and @held_trip_after(change, outbound.timetable + inbound.timetable) is some(mended) {
+    return @try_change(with_duty(change, mended), limit)
   }
 
   for at, duty in change {
@@ -223,10 +223,10 @@ pub fn Draft.try_change(edit self, change: [Duty], limit: Score) -> Bool {
 }
 
 // `timetable` has the runs as they would be after the change.
-fn Draft.release_after(self, change: [Duty], timetable: [Run]) -> Duty? {
+fn Draft.held_trip_after(self, change: [Duty], timetable: [Run]) -> Duty? {
   var duties = copy @duties
   for duty in change { duties[duty.bus] = duty.trips }
-  first_release(@day, @queues, duties, seat(@day, @queues, timetable))
+  bring_one_forward(@day, @queues, duties, seat(@day, @queues, timetable))
 }
 
 // The change with this duty too, in place of any that it has for the same bus.
@@ -244,14 +244,14 @@ fn with_duty(change: [Duty], duty: Duty) -> List<Duty> {
 
 // Brings forward each trip that's held too long, whatever that does to the score, and lets no later
 // change hold one. It ends because trips only get earlier or fewer.
-pub fn Draft.forbid_holds(edit self) {
-  while first_release(@day, @queues, @duties, @seating()) is some(release) {
-    if not @try_change([release], Score { unserved: Int.max_value() }) {
+pub fn Draft.forbid_holding_too_long(edit self) {
+  while bring_one_forward(@day, @queues, @duties, @seating()) is some(mended) {
+    if not @try_change([mended], Score { unserved: Int.max_value() }) {
       panic("a trip is only brought forward if its bus and drivers can work it")
     }
   }
 
-  @forbids_holds = true
+  @forbids_holding_too_long = true
 }
 
 // Whether more travelers in this direction would get there, if the bus could work this duty.

@@ -61,11 +61,11 @@ test "a change of driver costs as much as an hour's driving" {
   expect two_drivers.score == one_driver.score.worse_by(60 * 7)
 }
 
-test "once holds are forbidden, a change that would cause one brings that trip forward" {
+test "once it's forbidden, a change that would hold a trip too long brings it forward" {
   var day = build_day(long_line_with([(480, 5), (520, 20)], []))
   day.buses.push(day.buses[0])
   var draft = draft_with(day, [[], [express(520)]])
-  draft.forbid_holds()
+  draft.forbid_holding_too_long()
   expect draft.duties == [[], [express(520)]]
 
   // The first bus would take the 20 for whom the second is waiting.

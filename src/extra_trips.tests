@@ -4,7 +4,7 @@ import ./samples { draft_with, express, express_back, long_line_with }
 
 fn with_extra_trips(file: DayFile, duties: List<List<Trip>>) -> List<List<Trip>> {
   var draft = draft_with(build_day(file), duties)
-  draft.forbid_holds()
+  draft.forbid_holding_too_long()
   _ = offer(edit draft, to: :every_bus)
   draft.duties
 }

@@ -11,7 +11,12 @@ import ./seating { Ride, Run, Seating, meets_anyone_left, rides_if_added }
 
 // A bus's duty with a trip that's held too long brought forward, or none if there's no such trip.
 // `seating` has to be that of these duties.
-pub fn first_release(day: Day, queues: Queues, duties: [List<Trip>], seating: Seating) -> Duty? {
+pub fn bring_one_forward(
+  day: Day,
+  queues: Queues,
+  duties: [List<Trip>],
+  seating: Seating,
+) -> Duty? {
   for run in seating.runs {
     bus = day.buses[run.bus]
     shortest_wait = run.rides.map(ride => wait_minutes(day, run.trip, ride)).min()

@@ -162,7 +162,7 @@ const three_stops = `
   }
   `
 
-test "a trip is held for its driver's break" with scenarios {
+test "a trip is delayed for its driver's break" with scenarios {
   source = two_stops(
     rules: `"max_wait": 25, "shifts": {}`,
     bus: `"until": "20:00"`,

@@ -10,7 +10,7 @@ import ./shift { useful_pauses }
 type Move = add | drop | retime | switch_service | hand_over | swap_trips | swap_tails
 
 const max_retime = 15  // minutes by which one move retimes a trip
-const max_mends = 4    // holds and drops that one move tries for a duty's drivers
+const max_mends = 4    // delays and drops that one move tries for a duty's drivers
 
 // Returns none if the move that was drawn has nothing to work on.
 pub fn propose(draft: Draft, edit rng: Rng) -> List<Duty>? {
@@ -97,7 +97,7 @@ fn swap_tails(edit a: Duty, edit b: Duty, time: Int) {
   b.trips.append(tail)
 }
 
-// Holds each trip until the bus can be there for it.
+// Delays each trip until the bus can be there for it.
 fn delay_as_needed(day: Day, edit duty: Duty) {
   for at in 0..duty.trips.size {
     earliest = earliest_after(day, day.buses[duty.bus], duty.trips[..at], duty.trips[at])
@@ -105,7 +105,7 @@ fn delay_as_needed(day: Day, edit duty: Duty) {
   }
 }
 
-// Holds or drops a few trips if the bus's drivers can't work the duty as it is. The trip that's in
+// Delays or drops a few trips if the bus's drivers can't work the duty as it is. The trip that's in
 // the way may be hours from the one that was changed, so any may be drawn.
 fn fit_to_drivers(draft: Draft, rules: ShiftRules, edit duty: Duty, edit rng: Rng) {
   // A driver's hours may be better spent on several other trips, none of which is worth it alone.
@@ -120,16 +120,16 @@ fn fit_to_drivers(draft: Draft, rules: ShiftRules, edit duty: Duty, edit rng: Rn
     if rng.below(3) == 0 {
       _ = duty.trips.remove(at)
     } else {
-      hold(draft.day, rules, edit duty, at, edit rng)
+      delay_for_drivers(draft.day, rules, edit duty, at, edit rng)
     }
 
     delay_as_needed(draft.day, edit duty)
   }
 }
 
-// Holds a trip for a useful pause. If it has that already, it's held by any time that travelers
+// Delays a trip for a useful pause. If it has that already, it's delayed by any time that travelers
 // would wait, which can shorten a shift that begins with it.
-fn hold(day: Day, rules: ShiftRules, edit duty: Duty, at: Size, edit rng: Rng) {
+fn delay_for_drivers(day: Day, rules: ShiftRules, edit duty: Duty, at: Size, edit rng: Rng) {
   pauses = useful_pauses(rules)
   earliest = earliest_after(day, day.buses[duty.bus], duty.trips[..at], duty.trips[at])
   missing = earliest + pauses[rng.below(pauses.size)] - duty.trips[at].leaves

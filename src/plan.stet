@@ -49,7 +49,7 @@ pub fn plan_day(take day: Day) -> Plan uses nothing {
   // Trips may be held too long until now, since the way to a plan that seats everyone may lead
   // through such plans. Offering trips to every bus is slow, so that has waited too.
   searched = copy draft.duties
-  draft.forbid_holds()
+  draft.forbid_holding_too_long()
   _ = extra_trips.offer(edit draft, to: :every_bus)
   if draft.duties != searched { settle(edit draft) }
   Plan(draft)

@@ -114,7 +114,7 @@ test "a bus that can't wait for those who are let down takes the crowd before th
   expect draft.duties == [[express(500)], [express(480)]]
 }
 
-test "a trip is dropped if it only becomes spare when another is brought forward" {
+test "a trip is dropped if it only becomes spare when another leaves earlier" {
   day = day_for([turning_up("Cuijk", "Aal", [(560, 45), (545, 5)])], 0)
   expect plan_day(day).seating.runs.size == 1
 }
@@ -144,12 +144,12 @@ fn shuttle_file(pauses: [Int], count: Int) -> DayFile {
   DayFile { ..long_line_with([groups[0], groups[2]], [groups[1], groups[3]]), search_tries: 5000 }
 }
 
-test "two trips are held for the two parts of a break, if travelers won't wait for a whole one" {
+test "two trips are delayed for the two parts of a break, if travelers won't wait for all of it" {
   file = DayFile { ..shuttle_file([10, 10, 10], 10), max_wait: 25 }
   expect planned_duty(file) == shuttle([15, 5, 30])
 }
 
-test "a trip is held for a break if that costs less than a change of driver" {
+test "a trip is delayed for a break if that costs less than a change of driver" {
   (count, pauses) = each((19, [0, 10, 45]), (21, [0, 10, 30]))
   var file = shuttle_file([0, 10, 30], count)
   file.buses[0].drivers = 2
@@ -157,7 +157,7 @@ test "a trip is held for a break if that costs less than a change of driver" {
   expect planned_duty(file) == shuttle(pauses)
 }
 
-test "a shift's first trip is held, so that its last one fits" {
+test "a shift's first trip is delayed, so that its last one fits" {
   var file = DayFile { ..long_line_with([(480, 10)], [(945, 10)]), search_tries: 5000 }
   expect planned_duty(file) == shuttle([350]).map(trip => Trip { ..trip, leaves: trip.leaves + 20 })
 }
@@ -167,7 +167,7 @@ test "a lone driver takes two later groups in place of an early one that's large
   expect plan_day(build_day(file)).seating.left_waiting == [30, 0, 0]
 }
 
-test "a shift's first trip is held, so that signing on and off fits" {
+test "a shift's first trip is delayed, so that signing on and off fits" {
   var file = DayFile { ..long_line_with([(480, 10)], [(920, 10)]), search_tries: 5000 }
   file.shifts = ShiftsEntry { sign_on: 15, sign_off: 10 }
   expect planned_duty(file) == shuttle([325]).map(trip => Trip { ..trip, leaves: trip.leaves + 20 })
@@ -211,7 +211,7 @@ test "no bus is free for a trip that would let fewer travelers down" (seed: u64)
   file = with_and_without_search(seed)
   plan = plan_day(build_day(file))
   var draft = draft_with(plan.day, plan.duties)
-  draft.forbid_holds()
+  draft.forbid_holding_too_long()
   fewer = Score { ..draft.score, minutes: Int.min_value() }
   for bus, entry in file.buses {
     for leaves in entry.from.minute..entry.until.minute {
@@ -258,7 +258,7 @@ test "no trip for nobody would let a bus get more travelers there" (seed: u64) {
   plan = plan_day(build_day(file))
   queues = Queues(plan.day)
   var draft = draft_with(plan.day, plan.duties)
-  draft.forbid_holds()
+  draft.forbid_holding_too_long()
   fewer = Score { unserved: draft.score.unserved, left_waiting: Int.min_value() }
   for bus, entry in file.buses {
     for leaves in entry.from.minute..entry.until.minute {
@@ -277,7 +277,7 @@ test "no trip for nobody would let a bus get more travelers there" (seed: u64) {
 test "every trip is worth running, and none would be better a minute earlier" (seed: u64) {
   plan = plan_day(build_day(with_and_without_search(seed)))
   var draft = draft_with(plan.day, plan.duties)
-  draft.forbid_holds()
+  draft.forbid_holding_too_long()
   for bus, trips in plan.duties {
     for at in 0..trips.size {
       var shorter = copy trips, earlier = copy trips

@@ -28,7 +28,8 @@ fn drop_spare_trips(edit draft: Draft) {
 fn shorten_waits(edit draft: Draft) {
   for bus in 0..draft.duties.size {
     for at in 0..draft.duties[bus].size {
-      while at < draft.duties[bus].size {  // A release may drop a trip that's in its way.
+      // Bringing a held trip forward may drop one that's in its way.
+      while at < draft.duties[bus].size {
         var trips = draft.duties[bus]
         trips[at].leaves -= 1
         if not draft.try_change([Duty { bus, trips }], draft.score) { break }
