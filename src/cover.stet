@@ -1,8 +1,8 @@
 // Adds trips for the travelers who still need one, and drops those that aren't worth running.
 import ./connections { ready_time }
 import ./day { Day }
-import ./draft { Draft, Duty }
-import ./duties { can_drive, earliest_after, with_trip }
+import ./draft { Draft }
+import ./duties { Duty, can_drive, earliest_after, with_trip }
 import ./journeys { extra_minutes, missing_last_train }
 import ./line { Service, Trip, direction_between }
 import ./score { Score }

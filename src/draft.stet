@@ -1,7 +1,7 @@
 // A plan that's being worked on. The planner may propose any change, and only those that the buses
 // and their drivers can drive get in.
 import ./day { Day }
-import ./duties { can_drive, is_drivable }
+import ./duties { Duty, can_drive, is_drivable }
 import ./holds { bring_one_forward }
 import ./line { Direction, Trip, direction_between }
 import ./queues { Queues }
@@ -10,9 +10,6 @@ import ./score { Score, duty_cost, relief_cost, score_travelers }
 import ./seating { Run, Seating, filling_order, seat, times_run }
 import ./shift { Shift }
 import ./work_rules { is_staffed }
-
-// New trips for one bus, in place of all that it has.
-pub data Duty { bus: Size, trips: List<Trip> }
 
 // Travelers in one direction never affect those in the other, so each is scored by itself, and only
 // when its timetable changes.

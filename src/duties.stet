@@ -3,6 +3,9 @@ import ./day { Bus, Day }
 import ./line { Trip }
 import ./roads { Place }
 
+// New trips for one bus, in place of all that it has.
+pub data Duty { bus: Size, trips: List<Trip> }
+
 // The earliest that a bus which is free at `place` from `free_at` can leave on this trip. It may
 // have to drive there empty, and then it stands for the turnaround.
 fn earliest_start(day: Day, place: Place, free_at: Int, trip: Trip) -> Int {

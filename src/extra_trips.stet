@@ -1,7 +1,7 @@
 // Adds trips for those whom the plan still lets down.
 import ./cover { Offer, boardable_trips, offer_of }
-import ./draft { Draft, Duty }
-import ./duties { overlaps, with_trip }
+import ./draft { Draft }
+import ./duties { Duty, overlaps, with_trip }
 import ./line { Trip }
 import ./score { Score }
 import ./trips_for_nobody { with_a_trip_for_nobody }

@@ -1,8 +1,7 @@
 // Finds trips that are held too long. Such a trip could leave earlier, with everyone whom it now
 // carries ready for it, and would then carry someone who's now left waiting.
 import ./day { Bus, Day }
-import ./draft { Duty }
-import ./duties { with_trip }
+import ./duties { Duty, with_trip }
 import ./journeys { wait_minutes }
 import ./line { Trip }
 import ./queues { Queues }

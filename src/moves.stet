@@ -2,8 +2,8 @@
 import random { Rng }
 import ./cover { trip_to_meet }
 import ./day { Day, ShiftRules }
-import ./draft { Draft, Duty, names_each_bus_once }
-import ./duties { earliest_after, overlaps }
+import ./draft { Draft, names_each_bus_once }
+import ./duties { Duty, earliest_after, overlaps }
 import ./line { Service, Trip }
 import ./shift { useful_pauses }
 

@@ -2,7 +2,7 @@ import json
 import ./clock { ClockTime }
 import ./connections { ready_time }
 import ./day_file { BusEntry, DayFile, FlowEntry, ShiftsEntry }
-import ./draft { Duty }
+import ./duties { Duty }
 import ./hold_model
 import ./input { build_day }
 import ./line { Direction, Service }

@@ -3,7 +3,8 @@ import json
 import ./clock { ClockTime }
 import ./day { Day, ShiftRules }
 import ./day_file { DayFile, FlowEntry }
-import ./draft { Draft, Duty }
+import ./draft { Draft }
+import ./duties { Duty }
 import ./input
 import ./line { Trip }
 import ./plan { Plan }

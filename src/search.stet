@@ -1,7 +1,8 @@
 // Improves a draft by threshold accepting: it takes any random change that costs no more than an
 // allowance, which shrinks to nothing. It never takes one that lets more travelers down.
 import random
-import ./draft { Draft, Duty }
+import ./draft { Draft }
+import ./duties { Duty }
 import ./moves
 
 // The seed is fixed, and scores are whole numbers, so a file gives the same plan on every machine.

@@ -1,5 +1,6 @@
 // Makes the simple improvements that a random search may have missed.
-import ./draft { Draft, Duty }
+import ./draft { Draft }
+import ./duties { Duty }
 import ./extra_trips
 
 // Each of these passes can make work for the others. The rounds end because each change lowers the

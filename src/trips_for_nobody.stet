@@ -1,8 +1,8 @@
 // Runs a bus's empty drive between the ends as a trip for nobody. Drivers can change or pause
 // before such a trip, as they can't before an empty drive.
 import ./day { Bus, Day }
-import ./draft { Draft, Duty }
-import ./duties { with_trip }
+import ./draft { Draft }
+import ./duties { Duty, with_trip }
 import ./line { Trip, direction_between }
 import ./roster { can_work }
 import ./shift { useful_pauses }
