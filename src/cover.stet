@@ -5,7 +5,6 @@ import ./draft { Draft }
 import ./duties { Duty, can_drive, earliest_after, with_trip }
 import ./journeys { extra_minutes, missing_last_train }
 import ./line { Service, Trip, direction_between }
-import ./score { Score }
 import ./seating { Ride }
 import ./shift { useful_pauses }
 
@@ -64,10 +63,9 @@ pub fn meet_each_group(edit draft: Draft) {
 fn send_bus(edit draft: Draft, group: Size, need: Need) -> Bool {
   // The new bus may fill up with others who'd have taken a later one, and so help nobody more. It's
   // kept anyway, since the next bus that's added then has room.
-  limit = Score { ..draft.score, minutes: Int.max_value() }
   for offer in offers_for(draft, group) {
     if need is :last_train and not gets_there(draft.day, group, offer.trip) { continue }
-    if draft.try_change([offer.duty], limit) { return true }
+    if draft.try_change([offer.duty], :serves_no_worse) { return true }
   }
 
   false

@@ -36,7 +36,7 @@ test "travelers who'd miss their last train get another bus, if one can make it"
   day.groups[0].count = 20
   day.buses[1].from = available_from
   var draft = Draft(day)
-  expect draft.try_change([Duty { bus: 0, trips: [stopping(515)] }], draft.score)
+  expect draft.try_change([Duty { bus: 0, trips: [stopping(515)] }], :better)
   meet_each_group(edit draft)
   expect draft.duties[1] == List.filled(trips, express(514))
   expect draft.score.unserved == 20 - 20 * trips

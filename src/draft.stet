@@ -6,7 +6,7 @@ import ./holds { bring_one_forward }
 import ./line { Direction, Trip, direction_between }
 import ./queues { Queues }
 import ./roster { cut_into_shifts }
-import ./score { Score, duty_cost, relief_cost, score_travelers }
+import ./score { Condition, Score, duty_cost, relief_cost, score_travelers }
 import ./seating { Run, Seating, filling_order, seat, times_run }
 import ./shift { Shift }
 import ./work_rules { is_staffed }
@@ -169,12 +169,12 @@ pub fn Draft.extra_cost(self, duty: Duty, shifts: [Shift]) -> Int {
   duty_cost(@day, bus, duty.trips) + relief_cost(@day, shifts.size) - now
 }
 
-// Makes a change if the buses and their drivers can drive it, and the score would then be below
-// `limit`. Returns whether it did. Once no trip may be held too long, any that would be is brought
-// forward with the change, and the score has to stay below `limit`.
-pub fn Draft.try_change(edit self, change: [Duty], limit: Score) -> Bool {
+// Makes a change if the buses and their drivers can drive it, and the score would meet the
+// condition. Returns whether it did. Once no trip may be held too long, any that would be is
+// brought forward with the change, which still has to meet the condition.
+pub fn Draft.try_change(edit self, change: [Duty], condition: Condition) -> Bool {
   proved require names_each_bus_once(change)
-  claim if result { @score < limit } else { @score == old @score }
+  claim if result { condition.is_met(old @score, @score) } else { @score == old @score }
 
   if not change.all(duty => can_drive(@day, @day.buses[duty.bus], duty.trips)) { return false }
 
@@ -193,11 +193,11 @@ pub fn Draft.try_change(edit self, change: [Duty], limit: Score) -> Bool {
   outbound = @way_with(change, :outbound)
   inbound = @way_with(change, :inbound)
   score = total_score(outbound.score, inbound.score, fleet_cost)
-  if score >= limit { return false }
+  if not condition.is_met(@score, score) { return false }
   if @forbids_holding_too_long
       and score.left_waiting > 0
       and @held_trip_after(change, outbound.timetable + inbound.timetable) is some(mended) {
-    return @try_change(with_duty(change, mended), limit)
+    return @try_change(with_duty(change, mended), condition)
   }
 
   for at, duty in change {
@@ -243,7 +243,7 @@ fn with_duty(change: [Duty], duty: Duty) -> List<Duty> {
 // change hold one. It ends because trips only get earlier or fewer.
 pub fn Draft.forbid_holding_too_long(edit self) {
   while bring_one_forward(@day, @queues, @duties, @seating()) is some(mended) {
-    if not @try_change([mended], Score { unserved: Int.max_value() }) {
+    if not @try_change([mended], :any_score) {
       panic("a trip is only brought forward if its bus and drivers can work it")
     }
   }

@@ -3,29 +3,27 @@ import ./samples {
   draft_with, express, express_back, long_line_file, long_line_with, shuttle, small_day, stopping,
 }
 
-const any_score = Score { unserved: Int.max_value() }
-
-test "a change is made only if it beats the limit" {
+test "a change is made only if it meets its condition" {
   var draft = Draft(small_day())
   expect draft.score.left_waiting == 97
-  expect draft.try_change([Duty { bus: 0, trips: [express(485)] }], draft.score)
+  expect draft.try_change([Duty { bus: 0, trips: [express(485)] }], :better)
   expect draft.score.left_waiting == 47
-  expect not draft.try_change([Duty { bus: 0, trips: [express(486)] }], draft.score)
+  expect not draft.try_change([Duty { bus: 0, trips: [express(486)] }], :better)
   expect draft.duties[0] == [express(485)]
 }
 
 test "if one bus can't drive its part of a change, none of it is made" {
   var draft = Draft(small_day())
   too_tight = Duty { bus: 1, trips: [express(485), express_back(505)] }
-  expect not draft.try_change([Duty { bus: 0, trips: [express(485)] }, too_tight], any_score)
+  expect not draft.try_change([Duty { bus: 0, trips: [express(485)] }, too_tight], :any_score)
   expect draft.duties.all(trips => trips.is_empty())
 }
 
 test "travelers wait for an express that overtakes the stopping bus, but not for a later one" {
   (express_leaves, on_express) = each((490, 50), (492, 45))
   var draft = Draft(small_day())
-  expect draft.try_change([Duty { bus: 1, trips: [stopping(485)] }], any_score)
-  expect draft.try_change([Duty { bus: 0, trips: [express(express_leaves)] }], any_score)
+  expect draft.try_change([Duty { bus: 1, trips: [stopping(485)] }], :any_score)
+  expect draft.try_change([Duty { bus: 0, trips: [express(express_leaves)] }], :any_score)
   run = draft.seating().runs.filter(each_run => each_run.bus == 0)[0]
   expect run.rides[0].count == on_express
 }
@@ -38,7 +36,7 @@ test "if both get there in the same minute, travelers wait for the express" {
   ]
   if each(false, true) { change.reverse() }
   var draft = Draft(small_day())
-  expect draft.try_change(change, any_score)
+  expect draft.try_change(change, :any_score)
   runs = draft.seating().runs
   expect runs.map(run => draft.day.line.finish(run.trip)) == [511, 511]
   on_express = runs.filter(run => run.bus == express_bus)[0].most_on_board()
@@ -47,8 +45,8 @@ test "if both get there in the same minute, travelers wait for the express" {
 
 test "a change that the bus's drivers can't work isn't made" {
   var draft = Draft(build_day(long_line_file()))
-  expect not draft.try_change([Duty { bus: 0, trips: shuttle([0, 0, 44]) }], any_score)
-  expect draft.try_change([Duty { bus: 0, trips: shuttle([0, 0, 45]) }], any_score)
+  expect not draft.try_change([Duty { bus: 0, trips: shuttle([0, 0, 44]) }], :any_score)
+  expect draft.try_change([Duty { bus: 0, trips: shuttle([0, 0, 45]) }], :any_score)
   expect draft.shifts[0].size == 1
 }
 
@@ -69,6 +67,6 @@ test "once it's forbidden, a change that would hold a trip too long brings it fo
   expect draft.duties == [[], [express(520)]]
 
   // The first bus would take the 20 for whom the second is waiting.
-  expect draft.try_change([Duty { bus: 0, trips: [express(520)] }], any_score)
+  expect draft.try_change([Duty { bus: 0, trips: [express(520)] }], :any_score)
   expect draft.duties == [[express(520)], [express(480)]]
 }

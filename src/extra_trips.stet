@@ -3,7 +3,6 @@ import ./cover { Offer, boardable_trips, offer_of }
 import ./draft { Draft }
 import ./duties { Duty, overlaps, with_trip }
 import ./line { Trip }
-import ./score { Score }
 import ./trips_for_nobody { with_a_trip_for_nobody }
 
 // Which buses a trip is offered to. The largest free one is quick enough to try in every round of
@@ -38,13 +37,11 @@ fn give_to_largest_free_bus(edit draft: Draft, trip: Trip) -> Bool {
   }
 
   offer = offers.min_by(one => (-draft.day.buses[one.duty.bus].seats, one.rank)) else return false
-  draft.try_change([offer.duty], Score { ..draft.score, minutes: Int.min_value() })
+  draft.try_change([offer.duty], :serves_better)
 }
 
 // Returns whether a bus took the trip. It has to get more travelers all the way there.
 fn give_to_any_bus(edit draft: Draft, trip: Trip) -> Bool {
-  limit = Score { unserved: draft.score.unserved, left_waiting: Int.min_value() }
-
   // To travelers, buses differ only in their seats, and in how many on the same trip fill first.
   var helps = Map<(Int, Int), Bool>(), ahead = 0
   for bus in 0..draft.duties.size {
@@ -56,9 +53,9 @@ fn give_to_any_bus(edit draft: Draft, trip: Trip) -> Bool {
       continue
     }
 
-    if draft.try_change([duty], limit) { return true }
+    if draft.try_change([duty], :gets_more_there) { return true }
     for longer in with_a_trip_for_nobody(draft, duty) {
-      if draft.try_change([longer], limit) { return true }
+      if draft.try_change([longer], :gets_more_there) { return true }
     }
   }
 

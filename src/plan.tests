@@ -12,7 +12,7 @@ import ./random_days { random_file, random_file_with_empty_drives, random_file_w
 import ./samples {
   draft_with, express, long_line_with, plan_with, shuttle, small_file, stopping, turning_up,
 }
-import ./score { Score, score_travelers }
+import ./score { score_travelers }
 import ./seating { filling_order, seat }
 import ./shift_model
 
@@ -212,12 +212,11 @@ test "no bus is free for a trip that would let fewer travelers down" (seed: u64)
   plan = plan_day(build_day(file))
   var draft = draft_with(plan.day, plan.duties)
   draft.forbid_holding_too_long()
-  fewer = Score { ..draft.score, minutes: Int.min_value() }
   for bus, entry in file.buses {
     for leaves in entry.from.minute..entry.until.minute {
       for trip in trips_at(leaves) {
         trips = (plan.duties[bus] + [trip]).sorted_by(one => one.leaves)
-        expect not draft.try_change([Duty { bus, trips }], fewer)
+        expect not draft.try_change([Duty { bus, trips }], :serves_better)
       }
     }
   }
@@ -259,15 +258,14 @@ test "no trip for nobody would let a bus get more travelers there" (seed: u64) {
   queues = Queues(plan.day)
   var draft = draft_with(plan.day, plan.duties)
   draft.forbid_holding_too_long()
-  fewer = Score { unserved: draft.score.unserved, left_waiting: Int.min_value() }
   for bus, entry in file.buses {
     for leaves in entry.from.minute..entry.until.minute {
       for trip in trips_at(leaves) {
-        if unserved_with(plan, queues, Run { bus, trip }) >= fewer.unserved { continue }
+        if unserved_with(plan, queues, Run { bus, trip }) >= draft.score.unserved { continue }
         one_more = (plan.duties[bus] + [trip]).sorted_by(one => one.leaves)
         for empty in trips_for_nobody(plan.day, bus, one_more) {
           trips = (one_more + [empty]).sorted_by(one => one.leaves)
-          expect not draft.try_change([Duty { bus, trips }], fewer)
+          expect not draft.try_change([Duty { bus, trips }], :gets_more_there)
         }
       }
     }
@@ -283,8 +281,8 @@ test "every trip is worth running, and none would be better a minute earlier" (s
       var shorter = copy trips, earlier = copy trips
       _ = shorter.remove(at)
       earlier[at].leaves -= 1
-      expect not draft.try_change([Duty { bus, trips: shorter }], draft.score.worse_by(1))
-      expect not draft.try_change([Duty { bus, trips: earlier }], draft.score)
+      expect not draft.try_change([Duty { bus, trips: shorter }], :no_worse)
+      expect not draft.try_change([Duty { bus, trips: earlier }], :better)
     }
   }
 }

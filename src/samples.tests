@@ -8,7 +8,6 @@ import ./duties { Duty }
 import ./input
 import ./line { Trip }
 import ./plan { Plan }
-import ./score { Score }
 
 // An express takes 20 minutes. A stopping bus takes 26, and stands at Berg for one of them.
 pub const small_file = `
@@ -70,9 +69,7 @@ pub fn express_back(leaves: Int) -> Trip { Trip { ..express(leaves), direction: 
 // A draft in which each bus has the given trips.
 pub fn draft_with(day: Day, duties: List<List<Trip>>) -> Draft {
   var draft = Draft(day)
-  for bus, trips in duties {
-    expect draft.try_change([Duty { bus, trips }], Score { unserved: Int.max_value() })
-  }
+  for bus, trips in duties { expect draft.try_change([Duty { bus, trips }], :any_score) }
 
   draft
 }

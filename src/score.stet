@@ -17,6 +17,30 @@ pub Score is Ordered
 
 pub fn Score.worse_by(self, minutes: Int) -> Score { Score { ..self, minutes: @minutes + minutes } }
 
+// What a change has to do to the score, if it's to be made.
+pub type Condition =
+  | any_score
+  | worse_by_at_most(minutes: Int)
+  | no_worse
+  | better
+  | serves_no_worse  // These last three don't look at the minutes.
+  | serves_better
+  | gets_more_there
+
+pub fn Condition.is_met(self, before: Score, after: Score) -> Bool {
+  match self {
+    :any_score => true
+    :worse_by_at_most(minutes) => after <= before.worse_by(minutes)
+    :no_worse => after <= before
+    :better => after < before
+    :serves_no_worse => after.let_down() <= before.let_down()
+    :serves_better => after.let_down() < before.let_down()
+    :gets_more_there => after.unserved < before.unserved
+  }
+}
+
+fn Score.let_down(self) -> (Int, Int) { (@unserved, @left_waiting) }
+
 // The score of the travelers on these runs, out of `expected`. Time spent waiting for a bus counts
 // on top of the time that's lost, so a bus doesn't dawdle just because no train would be missed.
 pub fn score_travelers(day: Day, expected: Int, runs: [Run]) -> Score {

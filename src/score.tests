@@ -21,3 +21,25 @@ test "only a bus that's used costs anything" {
   expect duty_cost(day, day.buses[1], []) == 0
   expect duty_cost(day, day.buses[1], [express(485)]) == (60 + 20 + 20) * 10
 }
+
+test "each condition is met by some score, and not by the next worse one" {
+  before = Score { unserved: 5, left_waiting: 3, minutes: 100 }
+  (condition, enough, too_bad) = each(
+    (Condition.worse_by_at_most(7), before.worse_by(7), before.worse_by(8)),
+    (Condition.no_worse, before, before.worse_by(1)),
+    (Condition.better, before.worse_by(-1), before),
+    (Condition.serves_no_worse, before.worse_by(9999), Score { unserved: 5, left_waiting: 4 }),
+    (
+      Condition.serves_better,
+      Score { unserved: 5, left_waiting: 2, minutes: 9999 },
+      Score { unserved: 5, left_waiting: 3 },
+    ),
+    (
+      Condition.gets_more_there,
+      Score { unserved: 4, left_waiting: 4, minutes: 9999 },
+      Score { unserved: 5 },
+    ),
+  )
+  expect condition.is_met(before, enough) and not condition.is_met(before, too_bad)
+  expect Condition.any_score.is_met(before, too_bad)
+}

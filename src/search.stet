@@ -25,7 +25,7 @@ pub fn improve(edit draft: Draft, tries: Int) {
   for tries_left in reverse 0..tries {
     change = moves.propose(trial, edit rng) else continue
     allowance = first_allowance * tries_left / tries * tries_left / tries
-    _ = trial.try_change(change, trial.score.worse_by(allowance + 1))
+    _ = trial.try_change(change, :worse_by_at_most(allowance))
     if trial.score < best_score {
       best = copy trial.duties
       best_score = trial.score
@@ -33,8 +33,5 @@ pub fn improve(edit draft: Draft, tries: Int) {
   }
 
   // The last step isn't always the best, nor even as good as the start.
-  _ = draft.try_change(
-    List.filled_by(best.size, bus => Duty { bus, trips: best[bus] }),
-    draft.score,
-  )
+  _ = draft.try_change(List.filled_by(best.size, bus => Duty { bus, trips: best[bus] }), :better)
 }

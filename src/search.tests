@@ -7,7 +7,7 @@ import ./score { duty_cost, relief_cost, score_travelers }
 test "the search finds that one of two expresses has to be a stopping bus" {
   var draft = Draft(small_day())
   for bus in 0..2 {
-    expect draft.try_change([Duty { bus, trips: [express(485)] }], draft.score)
+    expect draft.try_change([Duty { bus, trips: [express(485)] }], :better)
   }
 
   expect draft.score.left_waiting == 37

@@ -20,7 +20,7 @@ fn drop_spare_trips(edit draft: Draft) {
   for bus in 0..draft.duties.size {
     for spare in draft.duties[bus].reversed() {
       trips = draft.duties[bus].filter(trip => trip != spare)
-      _ = draft.try_change([Duty { bus, trips }], draft.score.worse_by(1))
+      _ = draft.try_change([Duty { bus, trips }], :no_worse)
     }
   }
 }
@@ -33,7 +33,7 @@ fn shorten_waits(edit draft: Draft) {
       while at < draft.duties[bus].size {
         var trips = draft.duties[bus]
         trips[at].leaves -= 1
-        if not draft.try_change([Duty { bus, trips }], draft.score) { break }
+        if not draft.try_change([Duty { bus, trips }], :better) { break }
       }
     }
   }
