@@ -45,6 +45,19 @@ spec fn has_runs_for(timetable: [Run], direction: Direction, bus: Int, trips: [T
   }
 }
 
+// The timetable is that of the duties as they would be after a change.
+spec fn Draft.is_timetable_after(
+  self,
+  change: [Duty],
+  direction: Direction,
+  timetable: [Run],
+) -> Bool {
+  (every duty in change { has_runs_for(timetable, direction, duty.bus, duty.trips) })
+    and every bus, trips in @duties {
+      if change.all(duty => duty.bus != bus) { has_runs_for(timetable, direction, bus, trips) }
+    }
+}
+
 pub spec fn names_each_bus_once(change: [Duty]) -> Bool {
   every at, duty in change {
     every earlier in 0..at { change[earlier].bus != duty.bus }
@@ -87,10 +100,7 @@ fn total_score(outbound: Score, inbound: Score, fleet_cost: Int) -> Score {
 // The runs in one direction as they would be after a change, in the order in which they're filled.
 fn Draft.timetable_with(self, change: [Duty], direction: Direction) -> List<Run> {
   proved require names_each_bus_once(change)
-  claim every duty in change { has_runs_for(result, direction, duty.bus, duty.trips) }
-  claim every bus, trips in @duties {
-    if change.all(duty => duty.bus != bus) { has_runs_for(result, direction, bus, trips) }
-  }
+  claim @is_timetable_after(change, direction, result)
 
   var timetable =
     @ways[Int(direction)].timetable.filter(run => change.all(duty => duty.bus != run.bus))
@@ -170,36 +180,104 @@ pub fn Draft.extra_cost(self, duty: Duty, shifts: [Shift]) -> Int {
 }
 
 // Makes a change if the buses and their drivers can drive it, and the score would meet the
-// condition. Returns whether it did. Once no trip may be held too long, any that would be is
-// brought forward with the change, which still has to meet the condition.
-pub fn Draft.try_change(edit self, change: [Duty], condition: Condition) -> Bool {
+// condition. Returns whether it did.
+pub fn Draft.try_change(edit self, take change: List<Duty>, condition: Condition) -> Bool {
   proved require names_each_bus_once(change)
   claim if result { condition.is_met(old @score, @score) } else { @score == old @score }
 
-  if not change.all(duty => can_drive(@day, @day.buses[duty.bus], duty.trips)) { return false }
+  outcome = @allowed_outcome(change, condition) else return false
+  @store(outcome)
+  true
+}
 
-  var fleet_cost = @fleet_cost, new_shifts = List<List<Shift>>()
-  for done, duty in change {
-    invariant new_shifts.size == done and every at, shifts in new_shifts {
-      change[at].bus < @day.buses.size
-        and is_staffed(@day, @day.buses[change[at].bus], change[at].trips, shifts)
-    }
+// A change that has been staffed and scored, but not yet made.
+data Outcome {
+  change: List<Duty>,
+  shifts: List<List<Shift>>,  // for each duty in the change
+  outbound: OneWay,
+  inbound: OneWay,
+  fleet_cost: Int,
+  score: Score,
+}
 
-    shifts = @shifts_for(duty) else return false
-    fleet_cost += @extra_cost(duty, shifts)
-    new_shifts.push(shifts)
+spec fn can_be_worked(day: Day, change: [Duty], shifts: [List<Shift>]) -> Bool {
+  shifts.size == change.size and every at, duty in change {
+    duty.bus < day.buses.size
+      and is_drivable(day, day.buses[duty.bus], duty.trips)
+      and is_staffed(day, day.buses[duty.bus], duty.trips, shifts[at])
+  }
+}
+
+// The draft would keep its claims if it stored this outcome.
+spec fn Draft.can_store(self, outcome: Outcome) -> Bool {
+  names_each_bus_once(outcome.change)
+    and can_be_worked(@day, outcome.change, outcome.shifts)
+    and @is_timetable_after(outcome.change, :outbound, outcome.outbound.timetable)
+    and @is_timetable_after(outcome.change, :inbound, outcome.inbound.timetable)
+}
+
+// Once it's forbidden to hold a trip too long, the change grows to bring each such trip forward.
+// It has to meet the condition at every step.
+fn Draft.allowed_outcome(self, take change: List<Duty>, condition: Condition) -> Outcome? {
+  proved require names_each_bus_once(change)
+  claim if result is some(outcome) {
+    @can_store(outcome) and condition.is_met(@score, outcome.score)
   }
 
+  var outcome = try @outcome_of(change)
+  while condition.is_met(@score, outcome.score) {
+    invariant @can_store(outcome)
+
+    mended = @mend_for(outcome) else return outcome
+    outcome = try @outcome_of(with_duty(outcome.change, mended))
+  }
+
+  none
+}
+
+// None if a bus or its drivers can't work their part of the change.
+fn Draft.outcome_of(self, take change: List<Duty>) -> Outcome? {
+  proved require names_each_bus_once(change)
+  claim if result is some(outcome) { @can_store(outcome) }
+
+  shifts = try @staff(change)
+  var fleet_cost = @fleet_cost
+  for at, duty in change { fleet_cost += @extra_cost(duty, shifts[at]) }
   outbound = @way_with(change, :outbound)
   inbound = @way_with(change, :inbound)
   score = total_score(outbound.score, inbound.score, fleet_cost)
-  if not condition.is_met(@score, score) { return false }
-  if @forbids_holding_too_long
-      and score.left_waiting > 0
-      and @held_trip_after(change, outbound.timetable + inbound.timetable) is some(mended) {
-    return @try_change(with_duty(change, mended), condition)
+  Outcome { change, shifts, outbound, inbound, fleet_cost, score }
+}
+
+// The shifts for each duty, or none if a bus or its drivers can't work one.
+fn Draft.staff(self, change: [Duty]) -> List<List<Shift>>? {
+  claim if result is some(shifts) { can_be_worked(@day, change, shifts) }
+
+  if not change.all(duty => can_drive(@day, @day.buses[duty.bus], duty.trips)) { return none }
+  var shifts = List<List<Shift>>()
+  for done, duty in change {
+    invariant can_be_worked(@day, change[..done], shifts)
+
+    shifts.push(try @shifts_for(duty))
   }
 
+  shifts
+}
+
+// A duty that brings forward a trip which the outcome holds too long, if that's forbidden.
+fn Draft.mend_for(self, outcome: Outcome) -> Duty? {
+  if not @forbids_holding_too_long or outcome.score.left_waiting == 0 { return none }
+  var duties = copy @duties
+  for duty in outcome.change { duties[duty.bus] = duty.trips }
+  seating = seat(@day, @queues, outcome.outbound.timetable + outcome.inbound.timetable)
+  bring_one_forward(@day, @queues, duties, seating)
+}
+
+fn Draft.store(edit self, take outcome: Outcome) {
+  proved require @can_store(outcome)
+  claim @score == (old outcome).score
+
+  Outcome { change, shifts, outbound, inbound, fleet_cost, score } = take outcome
   for at, duty in change {
     invariant @shifts.size == @duties.size == @day.buses.size
     invariant every changed in change[..at] { @duties[changed.bus] == changed.trips }
@@ -210,20 +288,12 @@ pub fn Draft.try_change(edit self, change: [Duty], condition: Condition) -> Bool
     invariant every bus, trips in @duties { is_staffed(@day, @day.buses[bus], trips, @shifts[bus]) }
 
     @duties[duty.bus] = duty.trips
-    @shifts[duty.bus] = new_shifts[at]
+    @shifts[duty.bus] = shifts[at]
   }
 
   @ways = [outbound, inbound]
   @fleet_cost = fleet_cost
   @score = score
-  true
-}
-
-// `timetable` has the runs as they would be after the change.
-fn Draft.held_trip_after(self, change: [Duty], timetable: [Run]) -> Duty? {
-  var duties = copy @duties
-  for duty in change { duties[duty.bus] = duty.trips }
-  bring_one_forward(@day, @queues, duties, seat(@day, @queues, timetable))
 }
 
 // The change with this duty too, in place of any that it has for the same bus.
