@@ -22,7 +22,7 @@ fn report(exit_code: u8, message: Str) -> u8 {
   io.report(exit_code, "busplan: {system.unquoted_line(message)}")
 }
 
-fn main() -> u8 {
+pub fn main() -> u8 {
   options = cli.read<Options>("busplan") catch e { return cli.report(e) }
   source = io.read_text(options.file.path()) catch e { return report(2, "{e}") }
   day = input.read_day(source) catch e { return report(2, e.message) }

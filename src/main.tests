@@ -1,7 +1,9 @@
 // These tests run the real main on a simulated machine.
 import tasks
 import server/scenarios { CommandResult, run_command, start_command }
+import ./command { expect_refusal, printed_for }
 import ./samples { small_file, small_file_with_shifts }
+import ./two_stops { TwoStops, bus }
 
 // Those off IC 3 can't make the sample's last train, so good.json has it leave later.
 fn with_tool(scene: fn()) {
@@ -94,40 +96,6 @@ test "a damaged file is refused or planned, with no panic or hang" (position: u1
 
 // Whole answers for files that have shifts.
 
-// Checks the exit code, and returns what's printed.
-fn printed_for(source: Str, options: Str, exit_code: Int) -> Text {
-  var stdout = ""
-  scenarios.run(main, autostart: false, () => {
-    scenarios.write_file("day.json", source)
-    result = run_command("day.json {options}")
-    expect result.exit_code == exit_code
-    stdout = result.stdout
-  })
-
-  stdout
-}
-
-// Each argument is some JSON, to fill its gap in the file.
-fn two_stops(rules: Str, bus: Str, at_aal: Str, at_berg: Str) -> Text {
-  source = `
-    {
-      "date": "2027-03-13", RULES,
-      "stops": [{"name": "Aal"}, {"name": "Berg"}],
-      "roads": [{"from": "Aal", "to": "Berg", "minutes": 90}],
-      "buses": [{"name": "101", "seats": 50, "depot": "Aal", "from": "06:00", BUS}],
-      "travelers": [
-        {"from": "Aal", "to": "Berg", "rail_minutes": 60, "at_stop": AT_AAL},
-        {"from": "Berg", "to": "Aal", "rail_minutes": 60, "at_stop": AT_BERG}
-      ]
-    }
-    `
-  source
-    .replace("RULES", rules)
-    .replace("BUS", bus)
-    .replace("AT_AAL", at_aal)
-    .replace("AT_BERG", at_berg)
-}
-
 const three_stops = `
   {
     "date": "2027-03-13", "max_wait": 0, "shifts": {"max_shift": 480, "handover": 15},
@@ -163,12 +131,14 @@ const three_stops = `
   `
 
 test "a trip is delayed for its driver's break" with scenarios {
-  source = two_stops(
+  source = TwoStops {
     rules: `"max_wait": 25, "shifts": {}`,
-    bus: `"until": "20:00"`,
-    at_aal: `{"08:00": 40, "11:10": 20}`,
-    at_berg: `{"09:35": 30, "13:05": 10}`,
-  )
+    road_minutes: 90,
+    buses: [bus(from: "06:00", until: "20:00")],
+    outbound: [`"rail_minutes": 60, "at_stop": {"08:00": 40, "11:10": 20}`],
+    inbound: [`"rail_minutes": 60, "at_stop": {"09:35": 30, "13:05": 10}`],
+  }.source()
+
   expect printed_for(source, "", exit_code: 0) == """
     PLAN
     No trains between Aal and Berg, Saturday 2027-03-13
@@ -251,12 +221,14 @@ test "a trip is delayed for its driver's break" with scenarios {
 }
 
 test "the drive home waits for a break" with scenarios {
-  source = two_stops(
+  source = TwoStops {
     rules: `"max_wait": 0, "shifts": {}`,
-    bus: `"until": "14:55"`,
-    at_aal: `{"08:00": 40, "11:10": 20}`,
-    at_berg: `{"09:35": 30}`,
-  )
+    road_minutes: 90,
+    buses: [bus(from: "06:00", until: "14:55")],
+    outbound: [`"rail_minutes": 60, "at_stop": {"08:00": 40, "11:10": 20}`],
+    inbound: [`"rail_minutes": 60, "at_stop": {"09:35": 30}`],
+  }.source()
+
   expect printed_for(source, "--only drivers", exit_code: 0) == """
     DRIVER SHEET for bus 101, 50 seats, shift 1 of 1
     No trains between Aal and Berg, Saturday 2027-03-13
@@ -285,12 +257,14 @@ test "the drive home waits for a break" with scenarios {
 
 test "travelers are left waiting if that break would make the bus late for its depot"
     with scenarios {
-  source = two_stops(
+  source = TwoStops {
     rules: `"max_wait": 0, "shifts": {}`,
-    bus: `"until": "14:54"`,
-    at_aal: `{"08:00": 40, "11:10": 20}`,
-    at_berg: `{"09:35": 30}`,
-  )
+    road_minutes: 90,
+    buses: [bus(from: "06:00", until: "14:54")],
+    outbound: [`"rail_minutes": 60, "at_stop": {"08:00": 40, "11:10": 20}`],
+    inbound: [`"rail_minutes": 60, "at_stop": {"09:35": 30}`],
+  }.source()
+
   expect printed_for(source, "--only summary", exit_code: 1) == """
     PLAN
     No trains between Aal and Berg, Saturday 2027-03-13
@@ -312,12 +286,14 @@ test "travelers are left waiting if that break would make the bus late for its d
 }
 
 test "a break in two parts saves a change of driver" with scenarios {
-  source = two_stops(
+  source = TwoStops {
     rules: `"max_wait": 0, "shifts": {}`,
-    bus: `"until": "20:00", "drivers": 2`,
-    at_aal: `{"08:00": 40, "11:55": 20}`,
-    at_berg: `{"09:50": 30, "13:30": 10}`,
-  )
+    road_minutes: 90,
+    buses: [bus(from: "06:00", until: "20:00", drivers: 2)],
+    outbound: [`"rail_minutes": 60, "at_stop": {"08:00": 40, "11:55": 20}`],
+    inbound: [`"rail_minutes": 60, "at_stop": {"09:50": 30, "13:30": 10}`],
+  }.source()
+
   expect printed_for(source, "--only drivers", exit_code: 0) == """
     DRIVER SHEET for bus 101, 50 seats, shift 1 of 1
     No trains between Aal and Berg, Saturday 2027-03-13
@@ -346,12 +322,14 @@ test "a break in two parts saves a change of driver" with scenarios {
 }
 
 test "a duty is cut where its longest shift is shortest" with scenarios {
-  source = two_stops(
+  source = TwoStops {
     rules: `"max_wait": 0, "shifts": {}`,
-    bus: `"until": "20:00", "drivers": 2`,
-    at_aal: `{"08:00": 40, "11:55": 20}`,
-    at_berg: `{"10:05": 30, "13:30": 10}`,
-  )
+    road_minutes: 90,
+    buses: [bus(from: "06:00", until: "20:00", drivers: 2)],
+    outbound: [`"rail_minutes": 60, "at_stop": {"08:00": 40, "11:55": 20}`],
+    inbound: [`"rail_minutes": 60, "at_stop": {"10:05": 30, "13:30": 10}`],
+  }.source()
+
   expect printed_for(source, "--only shifts", exit_code: 0) == """
     SHIFTS
     No trains between Aal and Berg, Saturday 2027-03-13
@@ -365,12 +343,14 @@ test "a duty is cut where its longest shift is shortest" with scenarios {
 }
 
 test "drivers change only at a relief stop" with scenarios {
-  source = two_stops(
+  source = TwoStops {
     rules: `"max_wait": 0, "shifts": {"relief_at": ["Berg"]}`,
-    bus: `"until": "20:00", "drivers": 2`,
-    at_aal: `{"08:00": 40, "11:55": 20}`,
-    at_berg: `{"10:05": 30, "13:30": 10}`,
-  )
+    road_minutes: 90,
+    buses: [bus(from: "06:00", until: "20:00", drivers: 2)],
+    outbound: [`"rail_minutes": 60, "at_stop": {"08:00": 40, "11:55": 20}`],
+    inbound: [`"rail_minutes": 60, "at_stop": {"10:05": 30, "13:30": 10}`],
+  }.source()
+
   expect printed_for(source, "--only drivers", exit_code: 0) == """
     DRIVER SHEET for bus 101, 50 seats, shift 1 of 2
     No trains between Aal and Berg, Saturday 2027-03-13
@@ -513,59 +493,25 @@ test "an empty drive belongs to the shift before the change" with scenarios {
 
 test "a relief stop that isn't an end is refused by name" with scenarios {
   source = three_stops.replace(`"max_shift": 480, "handover": 15`, `"relief_at": ["Aal", "Mid"]`)
-  with_tool(() => {
-    scenarios.write_file("day.json", source)
-    expect run_command("day.json") == CommandResult {
-      exit_code: 2,
-      stderr: "busplan: Mid is in relief_at, but isn't an end of the closed stretch\n",
-    }
-  })
+  expect_refusal(source, "", "Mid is in relief_at, but isn't an end of the closed stretch")
 }
 
 // Whole answers for files in which drivers sign on and off.
 
-const from_garage = `
-  {
-    "date": "2027-03-13", "max_wait": 10, "shifts": {SHIFTS},
-    "stops": [{"name": "Aal"}, {"name": "Berg"}],
-    "roads": [
-      {"from": "Aal", "to": "Berg", "minutes": 40},
-      {"from": "Garage", "to": "Aal", "minutes": 20},
-      {"from": "Garage", "to": "Berg", "minutes": 25}
-    ],
-    "buses": [{"name": "101", "seats": 50, "depot": "Garage", BUS}],
-    "travelers": [TRAVELERS]
-  }
-  `
-
-const from_aal = `
-  {
-    "date": "2027-03-13", "max_wait": 10, "shifts": {SHIFTS},
-    "stops": [{"name": "Aal"}, {"name": "Berg"}],
-    "roads": [{"from": "Aal", "to": "Berg", "minutes": 40}],
-    "buses": [{"name": "101", "seats": 50, "depot": "Aal", BUS}],
-    "travelers": [TRAVELERS]
-  }
-  `
-
-// Fills the gaps in one of those two files.
-fn filled(source: Str, shifts: Str, bus: Str, at_aal: Str, at_berg: Str = "") -> Text {
-  var travelers = `{"from": "Aal", "to": "Berg", "rail_minutes": 20, "at_stop": ` + at_aal + `}`
-  if at_berg != "" {
-    travelers.add(`, {"from": "Berg", "to": "Aal", "rail_minutes": 20, "at_stop": ` + at_berg + `}`)
-  }
-
-  source.replace("SHIFTS", shifts).replace("BUS", bus).replace("TRAVELERS", travelers)
-}
+const garage_roads: List<Text> = [
+  `"from": "Garage", "to": "Aal", "minutes": 20`,
+  `"from": "Garage", "to": "Berg", "minutes": 25`,
+]
 
 test "signing on and off is on the sheet and in the shift's times, and nowhere else"
     with scenarios {
-  source = filled(
-    from_garage,
-    shifts: `"sign_on": 15, "sign_off": 10`,
-    bus: `"from": "06:00", "until": "23:00"`,
-    at_aal: `{"08:00": 40}`,
-  )
+  source = TwoStops {
+    rules: `"max_wait": 10, "shifts": {"sign_on": 15, "sign_off": 10}`,
+    more_roads: garage_roads,
+    buses: [bus(depot: "Garage", from: "06:00", until: "23:00")],
+    outbound: [`"rail_minutes": 20, "at_stop": {"08:00": 40}`],
+  }.source()
+
   expect printed_for(source, "", exit_code: 0) == """
     PLAN
     No trains between Aal and Berg, Saturday 2027-03-13
@@ -636,13 +582,13 @@ test "signing on and off is on the sheet and in the shift's times, and nowhere e
 }
 
 test "a bus that's kept at its first stop is signed on before the turnaround" with scenarios {
-  source = filled(
-    from_aal,
-    shifts: `"sign_on": 12`,
-    bus: `"from": "07:55", "until": "23:00"`,
-    at_aal: `{"08:00": 40}`,
-    at_berg: `{"08:50": 30}`,
-  )
+  source = TwoStops {
+    rules: `"max_wait": 10, "shifts": {"sign_on": 12}`,
+    buses: [bus(from: "07:55", until: "23:00")],
+    outbound: [`"rail_minutes": 20, "at_stop": {"08:00": 40}`],
+    inbound: [`"rail_minutes": 20, "at_stop": {"08:50": 30}`],
+  }.source()
+
   expect printed_for(source, "--only drivers", exit_code: 0) == """
     DRIVER SHEET for bus 101, 50 seats, shift 1 of 1
     No trains between Aal and Berg, Saturday 2027-03-13
@@ -664,13 +610,14 @@ test "a bus that's kept at its first stop is signed on before the turnaround" wi
 }
 
 test "the first driver signs on, and the last signs off" with scenarios {
-  source = filled(
-    from_garage,
-    shifts: `"sign_on": 15, "sign_off": 10`,
-    bus: `"from": "06:00", "until": "23:00", "drivers": 2`,
-    at_aal: `{"08:00": 40, "19:00": 25}`,
-    at_berg: `{"09:30": 30}`,
-  )
+  source = TwoStops {
+    rules: `"max_wait": 10, "shifts": {"sign_on": 15, "sign_off": 10}`,
+    more_roads: garage_roads,
+    buses: [bus(depot: "Garage", from: "06:00", until: "23:00", drivers: 2)],
+    outbound: [`"rail_minutes": 20, "at_stop": {"08:00": 40, "19:00": 25}`],
+    inbound: [`"rail_minutes": 20, "at_stop": {"09:30": 30}`],
+  }.source()
+
   expect printed_for(source, "--only drivers", exit_code: 0) == """
     DRIVER SHEET for bus 101, 50 seats, shift 1 of 2
     No trains between Aal and Berg, Saturday 2027-03-13
@@ -722,12 +669,13 @@ test "the first driver signs on, and the last signs off" with scenarios {
 }
 
 test "signing off comes after the breaks, and may end after the bus's hours" with scenarios {
-  source = filled(
-    from_aal,
-    shifts: `"sign_on": 20, "sign_off": 30, "max_spell": 100`,
-    bus: `"from": "06:00", "until": "11:45"`,
-    at_aal: `{"08:00": 40}`,
-  ).replace(`"minutes": 40`, `"minutes": 90`)
+  source = TwoStops {
+    rules: `"max_wait": 10, "shifts": {"sign_on": 20, "sign_off": 30, "max_spell": 100}`,
+    road_minutes: 90,
+    buses: [bus(from: "06:00", until: "11:45")],
+    outbound: [`"rail_minutes": 20, "at_stop": {"08:00": 40}`],
+  }.source()
+
   expect printed_for(source, "--only drivers", exit_code: 0) == """
     DRIVER SHEET for bus 101, 50 seats, shift 1 of 1
     No trains between Aal and Berg, Saturday 2027-03-13
@@ -751,12 +699,13 @@ test "signing off comes after the breaks, and may end after the bus's hours" wit
 }
 
 test "signing on may begin on the day before" with scenarios {
-  source = filled(
-    from_garage,
-    shifts: `"sign_on": 15, "sign_off": 0`,
-    bus: `"from": "00:00", "until": "23:00"`,
-    at_aal: `{"00:30": 20}`,
-  )
+  source = TwoStops {
+    rules: `"max_wait": 10, "shifts": {"sign_on": 15, "sign_off": 0}`,
+    more_roads: garage_roads,
+    buses: [bus(depot: "Garage", from: "00:00", until: "23:00")],
+    outbound: [`"rail_minutes": 20, "at_stop": {"00:30": 20}`],
+  }.source()
+
   expect printed_for(source, "--only drivers", exit_code: 0) == """
     DRIVER SHEET for bus 101, 50 seats, shift 1 of 1
     No trains between Aal and Berg, Saturday 2027-03-13
@@ -781,12 +730,13 @@ test "signing on may begin on the day before" with scenarios {
 }
 
 test "signing off may end on the next day" with scenarios {
-  source = filled(
-    from_garage,
-    shifts: `"sign_off": 20`,
-    bus: `"from": "06:00", "until": "24:00"`,
-    at_aal: `{"22:45": 20}`,
-  )
+  source = TwoStops {
+    rules: `"max_wait": 10, "shifts": {"sign_off": 20}`,
+    more_roads: garage_roads,
+    buses: [bus(depot: "Garage", from: "06:00", until: "24:00")],
+    outbound: [`"rail_minutes": 20, "at_stop": {"22:45": 20}`],
+  }.source()
+
   expect printed_for(source, "--only shifts", exit_code: 0) == """
     SHIFTS
     No trains between Aal and Berg, Saturday 2027-03-13
@@ -799,17 +749,13 @@ test "signing off may end on the next day" with scenarios {
 }
 
 test "signing off for more than a day is refused by name" with scenarios {
-  source = filled(
-    from_aal,
-    shifts: `"sign_on": 15, "sign_off": 1441`,
-    bus: `"from": "06:00", "until": "23:00"`,
-    at_aal: `{"08:00": 40}`,
-  )
-  with_tool(() => {
-    scenarios.write_file("day.json", source)
-    expect run_command("day.json")
-      == CommandResult { exit_code: 2, stderr: "busplan: \"shifts.sign_off\": must be 0 to 1440\n" }
-  })
+  source = TwoStops {
+    rules: `"max_wait": 10, "shifts": {"sign_on": 15, "sign_off": 1441}`,
+    buses: [bus(from: "06:00", until: "23:00")],
+    outbound: [`"rail_minutes": 20, "at_stop": {"08:00": 40}`],
+  }.source()
+
+  expect_refusal(source, "", `"shifts.sign_off": must be 0 to 1440`)
 }
 
 test "signing on and off takes its full minutes across a change of the clocks on another day"
@@ -822,12 +768,13 @@ test "signing on and off takes its full minutes across a change of the clocks on
     ("03-29", early, "Sign on at Aal from 01:25-1 to 00:25."),
     ("11-01", early, "Sign on at Aal from 02:25-1 (winter time) to 00:25."),
   )
-  source = filled(
-    from_aal.replace("03-13", date),
-    shifts: `"max_shift": 1440, ` + signing,
-    bus: `"from": "00:00", "until": "47:59"`,
-    at_aal: at_aal,
-  )
+  source = TwoStops {
+    date: "2027-{date}",
+    rules: `"max_wait": 10, "shifts": {"max_shift": 1440, ` + signing + `}`,
+    buses: [bus(from: "00:00", until: "47:59")],
+    outbound: [`"rail_minutes": 20, "at_stop": ` + at_aal],
+  }.source()
+
   expect printed_for(source, "--only drivers", exit_code: 0).lines().has(line)
 }
 
@@ -835,27 +782,21 @@ test "signing on and off takes its full minutes across a change of the clocks on
 
 test "the bus for the night's last train runs even if the morning's first is listed"
     with scenarios {
-  source = `
-    {
-      "date": "2027-03-13",
-      "stops": [
-        {"name": "A"},
-        {"name": "B", "walks": {"1": 3}, "departures": [
-          {"train": "U", "time": "23:50", "platform": "1", "to": "Y"},
-          {"train": "V", "time": "31:20", "platform": "1", "to": "Y"}
-        ]}
-      ],
-      "roads": [{"from": "A", "to": "B", "minutes": 40}],
-      "buses": [
-        {"name": "1", "seats": 20, "depot": "A", "from": "05:00", "until": "26:00"},
-        {"name": "2", "seats": 50, "depot": "A", "from": "05:00", "until": "26:00"}
-      ],
-      "travelers": [
-        {"from": "A", "to": "B", "rail_minutes": 20, "onward_to": "Y", "at_stop": {"23:00": 2}},
-        {"from": "A", "to": "B", "rail_minutes": 20, "at_stop": {"23:15": 30}}
+  source = TwoStops {
+    ends: ("A", "B"),
+    trains_at_last: `
+      "walks": {"1": 3}, "departures": [
+        {"train": "U", "time": "23:50", "platform": "1", "to": "Y"},
+        {"train": "V", "time": "31:20", "platform": "1", "to": "Y"}
       ]
-    }
-    `
+      `,
+    buses: [bus("1", seats: 20, depot: "A"), bus("2", depot: "A")],
+    outbound: [
+      `"rail_minutes": 20, "onward_to": "Y", "at_stop": {"23:00": 2}`,
+      `"rail_minutes": 20, "at_stop": {"23:15": 30}`,
+    ],
+  }.source()
+
   expect printed_for(source, "--only summary", exit_code: 0) == """
     PLAN
     No trains between A and B, Saturday 2027-03-13
@@ -873,29 +814,26 @@ test "the bus for the night's last train runs even if the morning's first is lis
 }
 
 test "a train is a last train if the next is 181 minutes later, but not 180" with scenarios {
-  source = `
-    {
-      "date": "2027-03-13",
-      "stops": [
-        {"name": "A"},
-        {"name": "B", "walks": {"1": 3}, "departures": [
-          {"train": "U1", "time": "23:50", "platform": "1", "to": "Y"},
-          {"train": "U2", "time": "26:51", "platform": "1", "to": "Y"},
-          {"train": "V1", "time": "23:51", "platform": "1", "to": "Z"},
-          {"train": "V2", "time": "26:51", "platform": "1", "to": "Z"},
-          {"train": "W1", "time": "23:30", "platform": "1", "to": "X"},
-          {"train": "W2", "time": "31:20", "platform": "1", "to": "X"}
-        ]}
-      ],
-      "roads": [{"from": "A", "to": "B", "minutes": 40}],
-      "buses": [{"name": "1", "seats": 50, "depot": "A", "from": "05:00", "until": "26:00"}],
-      "travelers": [
-        {"from": "A", "to": "B", "rail_minutes": 20, "onward_to": "Y", "at_stop": {"23:15": 2}},
-        {"from": "A", "to": "B", "rail_minutes": 20, "onward_to": "Z", "at_stop": {"23:15": 3}},
-        {"from": "A", "to": "B", "rail_minutes": 20, "onward_to": "X", "at_stop": {"23:15": 4}}
+  source = TwoStops {
+    ends: ("A", "B"),
+    trains_at_last: `
+      "walks": {"1": 3}, "departures": [
+        {"train": "U1", "time": "23:50", "platform": "1", "to": "Y"},
+        {"train": "U2", "time": "26:51", "platform": "1", "to": "Y"},
+        {"train": "V1", "time": "23:51", "platform": "1", "to": "Z"},
+        {"train": "V2", "time": "26:51", "platform": "1", "to": "Z"},
+        {"train": "W1", "time": "23:30", "platform": "1", "to": "X"},
+        {"train": "W2", "time": "31:20", "platform": "1", "to": "X"}
       ]
-    }
-    `
+      `,
+    buses: [bus("1", depot: "A")],
+    outbound: [
+      `"rail_minutes": 20, "onward_to": "Y", "at_stop": {"23:15": 2}`,
+      `"rail_minutes": 20, "onward_to": "Z", "at_stop": {"23:15": 3}`,
+      `"rail_minutes": 20, "onward_to": "X", "at_stop": {"23:15": 4}`,
+    ],
+  }.source()
+
   expect printed_for(source, "", exit_code: 1) == """
     PLAN
     No trains between A and B, Saturday 2027-03-13
@@ -1000,28 +938,19 @@ test "a bus isn't held until its queue gives up" with scenarios {
 
 // Whole answers for files with a 40-minute road from A to B, and one bus that's kept at A.
 
-// Each argument is some JSON. The last three are more fields, each with a comma before it.
-fn a_to_b(at_a: Str, b: Str = "", bus: Str = "", rules: Str = "") -> Text {
-  source = `
-    {
-      "date": "2027-03-13" RULES,
-      "stops": [{"name": "A"}, {"name": "B" STOP}],
-      "roads": [{"from": "A", "to": "B", "minutes": 40}],
-      "buses": [{"name": "1", "seats": 50, "depot": "A", "from": "05:00", "until": "26:00" BUS}],
-      "travelers": [{"from": "A", "to": "B", "rail_minutes": 20, "at_stop": AT_A}]
-    }
-    `
-  source.replace("AT_A", at_a).replace("STOP", b).replace("BUS", bus).replace("RULES", rules)
-}
-
 test "a poster names the nearer of a train's two platforms" with scenarios {
-  trains = `
-    , "walks": {"1": 2, "9": 12}, "departures": [
-      {"train": "U", "time": "09:00", "platform": "9", "to": "Y"},
-      {"train": "U", "time": "09:00", "platform": "1", "to": "Y"}
-    ]
-    `
-  source = a_to_b(`{"08:00": 20}`, b: trains)
+  source = TwoStops {
+    ends: ("A", "B"),
+    trains_at_last: `
+      "walks": {"1": 2, "9": 12}, "departures": [
+        {"train": "U", "time": "09:00", "platform": "9", "to": "Y"},
+        {"train": "U", "time": "09:00", "platform": "1", "to": "Y"}
+      ]
+      `,
+    buses: [bus("1", depot: "A")],
+    outbound: [`"rail_minutes": 20, "at_stop": {"08:00": 20}`],
+  }.source()
+
   expect printed_for(source, "--only posters", exit_code: 0) == """
     REPLACEMENT BUSES from A to B
     No trains between A and B, Saturday 2027-03-13
@@ -1043,18 +972,23 @@ test "a poster names the nearer of a train's two platforms" with scenarios {
 }
 
 test "a spell of more than a day is refused with the range that's allowed" with scenarios {
-  source = a_to_b(`{"08:00": 20}`, bus: `, "drivers": 2`, rules: `, "shifts": {"max_spell": 1441}`)
-  with_tool(() => {
-    scenarios.write_file("day.json", source)
-    expect run_command("day.json") == CommandResult {
-      exit_code: 2,
-      stderr: "busplan: \"shifts.max_spell\": must be 1 to 1440\n",
-    }
-  })
+  source = TwoStops {
+    rules: `"shifts": {"max_spell": 1441}`,
+    ends: ("A", "B"),
+    buses: [bus("1", depot: "A", drivers: 2)],
+    outbound: [`"rail_minutes": 20, "at_stop": {"08:00": 20}`],
+  }.source()
+
+  expect_refusal(source, "", `"shifts.max_spell": must be 1 to 1440`)
 }
 
 test "a bus may wait for travelers whom it carries, though others give up" with scenarios {
-  source = a_to_b(`{"08:00": 5, "08:40": 50}`)
+  source = TwoStops {
+    ends: ("A", "B"),
+    buses: [bus("1", depot: "A")],
+    outbound: [`"rail_minutes": 20, "at_stop": {"08:00": 5, "08:40": 50}`],
+  }.source()
+
   expect printed_for(source, "--only summary", exit_code: 1) == """
     PLAN
     No trains between A and B, Saturday 2027-03-13
@@ -1074,12 +1008,17 @@ test "a bus may wait for travelers whom it carries, though others give up" with 
 }
 
 test "a drive back runs as a trip for nobody, so that drivers can change" with scenarios {
-  source = a_to_b(
-    `{"07:00": 20, "09:00": 20, "11:00": 20, "13:00": 20, `
-      + `"15:00": 20, "17:00": 20, "19:00": 20, "21:00": 20}`,
-    bus: `, "drivers": 2`,
-    rules: `, "shifts": {"relief_at": ["B"]}`,
-  )
+  every_two_hours = `
+    {"07:00": 20, "09:00": 20, "11:00": 20, "13:00": 20,
+     "15:00": 20, "17:00": 20, "19:00": 20, "21:00": 20}
+    `
+  source = TwoStops {
+    rules: `"shifts": {"relief_at": ["B"]}`,
+    ends: ("A", "B"),
+    buses: [bus("1", depot: "A", drivers: 2)],
+    outbound: [`"rail_minutes": 20, "at_stop": ` + every_two_hours],
+  }.source()
+
   expect printed_for(source, "--only delays", exit_code: 0) == """
     EXTRA JOURNEY TIME
     No trains between A and B, Saturday 2027-03-13
@@ -1095,11 +1034,13 @@ test "a drive back runs as a trip for nobody, so that drivers can change" with s
 }
 
 test "so does the drive home that a bus's only trip brings about" with scenarios {
-  source = a_to_b(
-    `{"08:00": 20}`,
-    bus: `, "drivers": 2`,
-    rules: `, "shifts": {"max_shift": 100, "sign_on": 15, "sign_off": 10}`,
-  )
+  source = TwoStops {
+    rules: `"shifts": {"max_shift": 100, "sign_on": 15, "sign_off": 10}`,
+    ends: ("A", "B"),
+    buses: [bus("1", depot: "A", drivers: 2)],
+    outbound: [`"rail_minutes": 20, "at_stop": {"08:00": 20}`],
+  }.source()
+
   expect printed_for(source, "--only delays", exit_code: 0) == """
     EXTRA JOURNEY TIME
     No trains between A and B, Saturday 2027-03-13
