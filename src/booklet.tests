@@ -32,31 +32,40 @@ fn trip_of(file: DayFile, drive: Drive) -> Trip? {
   }
 }
 
-// `sheets` and `duties` have an item for each bus in the file, which is empty if it isn't used.
-data Booklet { summary: Text, posters: List<Text>, sheets: List<Text>, duties: List<List<Trip>> }
+// `sheets` has a list for each bus in the file, which is empty if the bus isn't used.
+data Booklet { summary: Text, posters: List<Text>, sheets: List<List<Text>>, shifts_page: Text }
 
 fn booklet_for(file: DayFile) -> Booklet {
-  text = print_out(plan_day(build_day(file)), none)
-  all_pages = text.split_text(page_break).map(page => Text(page))
-  sheets = file.buses.map(bus => {
-    all_pages
-      .filter(page => page.starts_with("DRIVER SHEET for bus {bus.name}, {bus.seats} seats\n"))
-      .join("")
-  })
-
+  plan = plan_day(build_day(file))
+  all_pages = print_out(plan, none).split_text(page_break).map(page => Text(page))
+  after_seats = if file.shifts is none { "\n" } else { ", " }
   Booklet {
     summary: all_pages[0],
     posters: all_pages.filter(page => page.starts_with("REPLACEMENT BUSES")),
-    duties: sheets.map(sheet => printed.drives(sheet).filter_map(drive => trip_of(file, drive))),
-    sheets,
+    sheets: file.buses.map(bus => {
+      title = "DRIVER SHEET for bus {bus.name}, {bus.seats} seats{after_seats}"
+      all_pages.filter(page => page.starts_with(title))
+    }),
+    shifts_page: print_out(plan, :shifts),
   }
 }
 
-// Does what the sheet says, a row at a time.
-fn follow_sheet(file: DayFile, bus: BusEntry, sheet: Str) {
-  var place = Text(bus.depot), driven = 0
-  var now = printed.time(between(sheet, "Start at {bus.depot} at ", ","))
-  expect now >= bus.from.minute
+fn drives_on(sheets: [Text]) -> List<Drive> { sheets.flat_map(sheet => printed.drives(sheet)) }
+
+fn trips_on(file: DayFile, sheets: [Text]) -> List<Trip> {
+  drives_on(sheets).filter_map(drive => trip_of(file, drive))
+}
+
+fn Booklet.duties(self, file: DayFile) -> List<List<Trip>> {
+  @sheets.map(sheets => trips_on(file, sheets))
+}
+
+// Where a driver is and when, and their minutes on the road so far.
+data Progress { place: Text, now: Int, driven: Int = 0 }
+
+// Does what a sheet's table says, a row at a time. An empty drive may only wait for one of `rests`.
+fn follow(file: DayFile, sheet: Str, start: Progress, rests: [(Text, Int, Int)]) -> Progress {
+  var place = start.place, now = start.now, driven = start.driven
   for drive in printed.drives(sheet) {
     expect drive.rows[0]["Place"] == place
     sets_off = printed.time(drive.rows[0]["Leave"])
@@ -64,7 +73,8 @@ fn follow_sheet(file: DayFile, bus: BusEntry, sheet: Str) {
       expect drive.rows.map(row => row["Place"]) == model.calls(file, trip).map(call => call.stop)
       expect printed.time(drive.rows[0]["Arrive"]) == now and sets_off - now >= file.turnaround
     } else {
-      expect sets_off == now
+      expect drive.rows.size == 2
+      expect sets_off == now or rests.has((place, now, sets_off))
     }
 
     for at in 1..drive.rows.size {
@@ -78,20 +88,26 @@ fn follow_sheet(file: DayFile, bus: BusEntry, sheet: Str) {
     driven += now - sets_off
   }
 
-  expect place == bus.depot and now <= bus.until.minute
-  expect printed.time(between(sheet, "end there at ", ".")) == now
-  expect sheet.contains(", {driven} minutes on the road")
+  Progress { place, now, driven }
 }
 
 test "a driver who follows a sheet keeps to the file's roads, turnaround and hours" (seed: u64) {
   file = random_file(seed)
-  for bus, sheet in booklet_for(file).sheets {
-    if sheet != "" { follow_sheet(file, file.buses[bus], sheet) }
+  for at, sheets in booklet_for(file).sheets {
+    bus = file.buses[at]
+    expect sheets.size <= 1
+    for sheet in sheets {
+      starts = printed.time(between(sheet, "Start at {bus.depot} at ", ","))
+      end = follow(file, sheet, Progress { place: bus.depot, now: starts }, [])
+      expect starts >= bus.from.minute and end.place == bus.depot and end.now <= bus.until.minute
+      expect printed.time(between(sheet, "end there at ", ".")) == end.now
+      expect sheet.contains(", {end.driven} minutes on the road")
+    }
   }
 }
 
 test "a bus is called a stopping bus just when it stops on the way" (seed: u64) {
-  for drive in booklet_for(random_file(seed)).sheets.flat_map(sheet => printed.drives(sheet)) {
+  for drive in booklet_for(random_file(seed)).sheets.flat_map(sheets => drives_on(sheets)) {
     expect (drive.kind == "Stopping") == (drive.rows.size > 2)
   }
 }
@@ -99,9 +115,9 @@ test "a bus is called a stopping bus just when it stops on the way" (seed: u64) 
 test "a sheet has the model's travelers getting on and off at each stop" (seed: u64) {
   file = random_file(seed)
   booklet = booklet_for(file)
-  travelers = model.travel(file, booklet.duties)
-  for bus, sheet in booklet.sheets {
-    for drive in printed.drives(sheet) {
+  travelers = model.travel(file, booklet.duties(file))
+  for bus, sheets in booklet.sheets {
+    for drive in drives_on(sheets) {
       bus_trip = BusTrip { bus, trip: trip_of(file, drive) else continue }
       flows =
         travelers.filter(one => one.seated_on == bus_trip).map(one => file.travelers[one.flow])
@@ -120,7 +136,8 @@ fn count_in(cell: Str) -> Int {
 test "the posters show just the trips that are on the driver sheets" (seed: u64) {
   file = random_file(seed)
   booklet = booklet_for(file)
-  expect booklet.posters.map(page => printed.poster(page)) == expected_posters(file, booklet.duties)
+  expect booklet.posters.map(page => printed.poster(page))
+    == expected_posters(file, booklet.duties(file))
 }
 
 // The row that the summary should have for a trip on a sheet.
@@ -151,18 +168,18 @@ test "the summary has the sheets' trips, each with the most seats that are taken
   file = random_file(seed)
   booklet = booklet_for(file)
   var expected = List<List<Text>>()
-  for bus, sheet in booklet.sheets {
-    for drive in printed.drives(sheet) {
+  for bus, sheets in booklet.sheets {
+    for drive in drives_on(sheets) {
       if drive.kind != "Empty" { expected.push(summary_row(file.buses[bus], drive)) }
     }
   }
 
   expect printed.rows(booklet.summary, "Leaves").map(row => row.values()).sorted()
     == expected.sorted()
-  expresses = booklet.duties.sum(trips => trips.count(trip => trip.service is :express))
+  expresses = booklet.duties(file).sum(trips => trips.count(trip => trip.service is :express))
   expect booklet.summary.contains(" {expresses} express, {expected.size - expresses} stopping")
   expect booklet.summary.contains(
-    " {booklet.sheets.count(sheet => sheet != "")} of {file.buses.size} used"
+    " {booklet.sheets.count(sheets => not sheets.is_empty())} of {file.buses.size} used"
   )
 }
 
@@ -191,7 +208,7 @@ fn journeys_listed(summary: Str, title: Str) -> List<(Text, Int, Text)> {
 test "the summary lists just the travelers whom the sheets' trips let down" (seed: u64) {
   file = random_file(seed)
   booklet = booklet_for(file)
-  travelers = model.travel(file, booklet.duties)
+  travelers = model.travel(file, booklet.duties(file))
   waiting = travelers.filter(one => one.seated_on is none)
   too_late = travelers.filter(
     one => one.seated_on is some(on) and model.extra_minutes(file, one, on.trip) is none
@@ -204,16 +221,8 @@ test "the summary lists just the travelers whom the sheets' trips let down" (see
     == journeys_of(file, too_late)
 }
 
-// A file with shifts has any number of sheets for each bus.
-fn sheets_of(text: Str, bus: BusEntry) -> List<Text> {
-  all_pages = text.split_text(page_break).map(page => Text(page))
-  all_pages.filter(page => page.starts_with("DRIVER SHEET for bus {bus.name}, {bus.seats} seats, "))
-}
-
 fn model_shifts(file: DayFile, bus: BusEntry, sheets: [Text]) -> List<ModelShift> {
-  drives = sheets.flat_map(sheet => printed.drives(sheet))
-  best_shifts(file, bus, drives.filter_map(drive => trip_of(file, drive)))
-    else panic("the bus's drivers can work its trips")
+  best_shifts(file, bus, trips_on(file, sheets)) else panic("the bus's drivers can work its trips")
 }
 
 // On a day when the clocks don't change.
@@ -245,58 +254,38 @@ fn sheet_intro(file: DayFile, shift: ModelShift, trips: Int) -> Text {
   lines
 }
 
-// The rows have to take the driver from signing on to signing off, with all of the shift's driving.
-fn follow_shift(file: DayFile, shift: ModelShift, drives: [Drive]) {
-  var place = shift.from, now = shift.starts + shift.sign_on, driven = 0
-  for drive in drives {
-    first = drive.rows[0]
-    last = drive.rows[drive.rows.size - 1]
-    leaves = printed.time(first["Leave"])
-    expect first["Place"] == place
-    if drive.kind == "Empty" {
-      expect leaves == now or shift.rests.has((place, now, leaves))
-      expect printed.time(last["Arrive"]) - leaves == model.road_minutes(file, place, last["Place"])
-    } else {
-      expect printed.time(first["Arrive"]) == now and leaves - now >= file.turnaround
-    }
-
-    place = last["Place"]
-    now = printed.time(last["Arrive"])
-    driven += now - leaves
-  }
-
-  expect (place, now, driven) == (shift.to, shift.ends - shift.sign_off, shift.driving)
-}
-
 test "each of the model's shifts has a sheet, and each trip is on just one" (seed: u64) {
   file = random_file_with_shifts(seed)
-  text = print_out(plan_day(build_day(file)), none)
+  booklet = booklet_for(file)
   var trip_rows = List<List<Text>>()
-  for bus in file.buses {
-    sheets = sheets_of(text, bus)
+  for number, bus in file.buses {
+    sheets = booklet.sheets[number]
     shifts = model_shifts(file, bus, sheets)
     expect sheets.size == shifts.size
     for at, sheet in sheets {
-      drives = printed.drives(sheet)
-      trips = drives.filter(drive => drive.kind != "Empty")
+      shift = shifts[at]
+      trips = printed.drives(sheet).filter(drive => drive.kind != "Empty")
       expect between(sheet, "seats, ", "\n") == "shift {at + 1} of {shifts.size}"
-      expect between(sheet, "=\n\n", "\n\n") == sheet_intro(file, shifts[at], trips.size)
-      follow_shift(file, shifts[at], drives)
+      expect between(sheet, "=\n\n", "\n\n") == sheet_intro(file, shift, trips.size)
+
+      // The rows take the driver from signing on to signing off, with all of the shift's driving.
+      start = Progress { place: shift.from, now: shift.starts + shift.sign_on }
+      end = Progress { place: shift.to, now: shift.ends - shift.sign_off, driven: shift.driving }
+      expect follow(file, sheet, start, shift.rests) == end
       trip_rows.append(trips.map(drive => summary_row(bus, drive)))
     }
   }
 
-  expect printed.rows(text.cut_text(page_break).0, "Leaves").map(row => row.values()).sorted()
+  expect printed.rows(booklet.summary, "Leaves").map(row => row.values()).sorted()
     == trip_rows.sorted()
 }
 
 test "the page of shifts and the summary have the model's shifts" (seed: u64) {
   file = random_file_with_shifts(seed)
-  plan = plan_day(build_day(file))
-  text = print_out(plan, none)
+  booklet = booklet_for(file)
   var rows = List<List<Text>>()
-  for bus in file.buses {
-    for at, shift in model_shifts(file, bus, sheets_of(text, bus)) {
+  for number, bus in file.buses {
+    for at, shift in model_shifts(file, bus, booklet.sheets[number]) {
       rows.push([
         bus.name,
         "{at + 1}",
@@ -310,8 +299,8 @@ test "the page of shifts and the summary have the model's shifts" (seed: u64) {
     }
   }
 
-  expect printed.rows(print_out(plan, :shifts), "Bus").map(row => row.values()) == rows
-  expect between(text, "Drivers:   ", " used")
+  expect printed.rows(booklet.shifts_page, "Bus").map(row => row.values()) == rows
+  expect between(booklet.summary, "Drivers:   ", " used")
     == "{rows.size} of {file.buses.sum(bus => bus.drivers else 1)}"
 }
 
