@@ -1,4 +1,6 @@
+import ./day_file { DayFile }
 import ./input { build_day }
+import ./line { Trip }
 import ./model
 import ./plan { plan_day }
 import ./printed
@@ -34,41 +36,45 @@ test "the page shows who isn't covered by its times" {
     """
 }
 
+// Each of the model's journeys, with the figures for those who make it.
+fn model_delays(file: DayFile, duties: [List<Trip>]) -> List<(model.Journey, FlowDelay)> {
+  travelers = model.travel(file, duties)
+  model.journeys(file).map(journey => {
+    own = travelers.filter(one => model.journey_of(file.travelers[one.flow]) == journey)
+    (journey, model_delay(file, own))
+  })
+}
+
+fn model_delay(file: DayFile, own: [model.Traveler]) -> FlowDelay {
+  extras = own.filter_map(one => model.extra_minutes(file, one, try one.seated_on?.trip)).sorted()
+  left_waiting = own.count(one => one.seated_on is none)
+  FlowDelay {
+    expected: own.size,
+    left_waiting,
+    too_late: own.size - left_waiting - extras.size,
+    extra: extras.last()
+      .map(most => Extra { least: extras[0], average: extras.sum().ceil_div(extras.size), most }),
+  }
+}
+
 test "each flow's extra time is that of the model's travelers" (seed: u64) {
   file = random_file(seed)
   plan = plan_day(build_day(file))
-  travelers = model.travel(file, plan.duties)
-  for flow, journey in model.journeys(file) {
-    own = travelers.filter(one => model.journey_of(file.travelers[one.flow]) == journey)
-    extras = own.filter_map(one => model.extra_minutes(file, one, try one.seated_on?.trip)).sorted()
-    left_waiting = own.count(one => one.seated_on is none)
-    expect delay_of(plan, flow) == FlowDelay {
-      expected: own.size,
-      left_waiting,
-      too_late: own.size - left_waiting - extras.size,
-      extra: extras.last()
-        .map(most => Extra { least: extras[0], average: extras.sum().ceil_div(extras.size), most }),
-    }
-  }
+  for flow, (_, delay) in model_delays(file, plan.duties) { expect delay_of(plan, flow) == delay }
 }
 
 test "the page has one row for each journey, with the times of all who make it" (seed: u64) {
   file = random_file(seed)
   plan = plan_day(build_day(file))
-  travelers = model.travel(file, plan.duties)
   var expected = List<List<Text>>()
-  for journey in model.journeys(file) {
-    own = travelers.filter(one => model.journey_of(file.travelers[one.flow]) == journey)
-    extras = own.filter_map(one => model.extra_minutes(file, one, try one.seated_on?.trip)).sorted()
-    left_waiting = own.count(one => one.seated_on is none)
-    var row: List<Text> = [journey.from, journey.destination, "{own.size}"]
-    match extras.last() {
-      some(most) =>
-        row.append([extras[0], extras.sum().ceil_div(extras.size), most].map(show_extra))
+  for (journey, delay) in model_delays(file, plan.duties) {
+    var row: List<Text> = [journey.from, journey.destination, "{delay.expected}"]
+    match delay.extra {
+      some(extra) => row.append([extra.least, extra.average, extra.most].map(show_extra))
       none => row.grow_by(3, "-")
     }
 
-    expected.push(row + ["{left_waiting}", "{own.size - left_waiting - extras.size}"])
+    expected.push(row + ["{delay.left_waiting}", "{delay.too_late}"])
   }
 
   above_footnote = printed.between(delays_page(plan), "=\n", "Minutes more")
