@@ -71,9 +71,3 @@ pub data ShiftsEntry {
   sign_on: Minutes = 0,
   sign_off: Minutes = 0,
 }
-
-// The names of the fields above that hold PositiveMinutes.
-pub const positive_minutes_fields: List<Text> = [
-  "minutes", "minutes_back", "rail_minutes", "max_spell", "break_minutes", "first_part",
-  "max_shift",
-]

@@ -2,12 +2,13 @@
 import json
 import ./clock { ClockTime, DayClock }
 import ./day { Bus, Day, Flow, Group, Onward, ShiftRules, Train }
-import ./day_file { BusEntry, DayFile, FlowEntry, ShiftsEntry, StopEntry, positive_minutes_fields }
+import ./day_file { BusEntry, DayFile, FlowEntry, ShiftsEntry, StopEntry }
 import ./input_rules {
   are_roads_of, are_shift_rules_of, both_ways, expected_in, headcount, is_arrival_in, is_bus_of,
   is_departure_in, is_group_of,
 }
 import ./line { Line, Stop, Stops }
+import ./long_numbers { with_range }
 import ./roads { Place, Road, Roads, has_no_repeats }
 
 pub data BadInput { message: Text }
@@ -17,16 +18,6 @@ fn bad(take message: Text) -> BadInput { BadInput { message } }
 pub fn read_day(source: Str) -> Day {
   file = json.decode_strict<DayFile>(source) catch e { fail bad("{with_range(e)}") }
   build_day(file)
-}
-
-// The JSON reader gives no range for a number that's too long for an Int.
-fn with_range(take error: json.Error) -> json.Error {
-  if "{error.reason}" == "is out of range"
-      and positive_minutes_fields.any(field => error.path.ends_with(".{field}")) {
-    error.reason = "must be 1 to 1440"
-  }
-
-  error
 }
 
 pub fn build_day(file: DayFile) -> Day {

@@ -116,17 +116,6 @@ test "drivers may change at either end or at neither, but nowhere else" {
     == "{name} is in relief_at, but isn't an end of the closed stretch"
 }
 
-test "a shift's lengths are 1 to 1,440 minutes, and only the handover may be 0" {
-  field = each("max_spell", "break_minutes", "first_part", "max_shift", "handover")
-  minutes = each(-1, 0, 1, 1440, 1441)
-  answer = refusal_of(small_file_with_shifts("\"{field}\": {minutes}"))
-  if minutes is 1 | 1440 or (minutes == 0 and field == "handover") {
-    expect answer == "accepted"
-  } else {
-    expect answer.starts_with("\"shifts.{field}\": must be ")
-  }
-}
-
 test "signing on and off take 0 to 1,440 whole minutes, and anything else is refused by name" {
   field = each("sign_on", "sign_off")
   value = each("0", "1440", "-1", "1441", "7.5", `"15"`, "true", "null", "[15]", "1e30")
@@ -181,13 +170,14 @@ test "a number is accepted just within the range that its refusal gives" {
     ("dwell", "dwell", 0, 1440),
     ("max_wait", "max_wait", 0, 1440),
     ("bus_minute_cost", "bus_minute_cost", 0, 1440),
-    ("1", "stops[0].walks", 0, 1440),
+    ("1", "stops[0].walks.*, line 4", 0, 1440),
     ("seats", "buses[0].seats", 1, 1_000_000),
-    ("U", "travelers[0].off_trains", 0, 1_000_000),
-    ("08:00", "travelers[0].at_stop", 0, 1_000_000),
+    ("U", "travelers[0].off_trains.*, line 11", 0, 1_000_000),
+    ("08:00", "travelers[0].at_stop.*, line 11", 0, 1_000_000),
   )
   (number, is_allowed) = each(
     ("{low}", true),
+    ("{low + 1}", true),
     ("{high}", true),
     ("{low - 1}", false),
     ("{high + 1}", false),
@@ -199,12 +189,9 @@ test "a number is accepted just within the range that its refusal gives" {
   if is_allowed {
     expect answer == "accepted"
   } else {
-    expect answer.trim_prefix("\"").starts_with(place)
-
     // Only the lengths that can't be 0 give their range for a number that's too long for an Int.
     has_range = number.to_int() is not none or (low, high) == (1, 1440)
-    expect answer.ends_with(
-      if has_range { ": must be {low} to {high}" } else { ": is out of range" }
-    )
+    reason = if has_range { "must be {low} to {high}" } else { "is out of range" }
+    expect answer == "\"{place}\": {reason}"
   }
 }
