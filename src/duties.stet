@@ -68,10 +68,19 @@ pub fn driving_minutes(day: Day, bus: Bus, trips: [Trip]) -> Int {
   minutes + day.line.roads.minutes(place, bus.depot)
 }
 
+// The position of the first trip that leaves at `time` or later.
+pub fn first_from(trips: [Trip], time: Int) -> Size {
+  trips.partition_point(trip => trip.leaves < time)
+}
+
+pub fn insert_in_order(edit trips: List<Trip>, trip: Trip) {
+  trips.insert(first_from(trips, trip.leaves), trip)
+}
+
 // These trips and one more, in order of time.
 pub fn with_trip(trips: [Trip], trip: Trip) -> List<Trip> {
   var all = copy trips
-  all.insert(trips.partition_point(other => other.leaves < trip.leaves), trip)
+  insert_in_order(edit all, trip)
   all
 }
 

@@ -3,7 +3,7 @@ import random { Rng }
 import ./cover { trip_to_meet }
 import ./day { Day, ShiftRules }
 import ./draft { Draft, names_each_bus_once }
-import ./duties { Duty, earliest_after, overlaps }
+import ./duties { Duty, earliest_after, first_from, insert_in_order, overlaps }
 import ./line { Service, Trip }
 import ./shift { useful_pauses }
 
@@ -34,9 +34,9 @@ pub fn propose(draft: Draft, edit rng: Rng) -> List<Duty>? {
       current = duty.trips[at].service
       duty.trips[at].service = try day.line.services().first_where(service => service != current)
     }
-    :hand_over => insert_in_order(edit other, duty.trips.remove(at))
+    :hand_over => insert_in_order(edit other.trips, duty.trips.remove(at))
     :swap_trips => for trip in make_room_for(day, edit other, duty.trips.remove(at)) {
-      insert_in_order(edit duty, trip)
+      insert_in_order(edit duty.trips, trip)
     }
     :swap_tails => swap_tails(
       edit duty,
@@ -74,26 +74,18 @@ fn retime(day: Day, edit duty: Duty, at: Size, edit rng: Rng) {
   for edit trip in duty.trips[at..=last] { trip.leaves += minutes }
 }
 
-fn first_from(duty: Duty, time: Int) -> Size {
-  duty.trips.partition_point(trip => trip.leaves < time)
-}
-
-fn insert_in_order(edit duty: Duty, trip: Trip) {
-  duty.trips.insert(first_from(duty, trip.leaves), trip)
-}
-
 // Adds a trip in place of those that are on the road at the same time, and returns those.
 fn make_room_for(day: Day, edit duty: Duty, trip: Trip) -> List<Trip> {
   displaced = duty.trips.filter(each => overlaps(day, each, trip))
   duty.trips.retain(each => not overlaps(day, each, trip))
-  insert_in_order(edit duty, trip)
+  insert_in_order(edit duty.trips, trip)
   displaced
 }
 
 // Each bus drives the rest of the other's day, from `time` on.
 fn swap_tails(edit a: Duty, edit b: Duty, time: Int) {
-  tail = a.trips.split_off(first_from(a, time))
-  a.trips.append(b.trips.split_off(first_from(b, time)))
+  tail = a.trips.split_off(first_from(a.trips, time))
+  a.trips.append(b.trips.split_off(first_from(b.trips, time)))
   b.trips.append(tail)
 }
 
@@ -110,7 +102,7 @@ fn delay_as_needed(day: Day, edit duty: Duty) {
 fn fit_to_drivers(draft: Draft, rules: ShiftRules, edit duty: Duty, edit rng: Rng) {
   // A driver's hours may be better spent on several other trips, none of which is worth it alone.
   while draft.score.unserved > 0 and rng.chance(0.5) {
-    insert_in_order(edit duty, random_trip(draft.day, edit rng) else continue)
+    insert_in_order(edit duty.trips, random_trip(draft.day, edit rng) else continue)
     delay_as_needed(draft.day, edit duty)
   }
 
