@@ -9,23 +9,36 @@ pub data Extra { least: Int, average: Int, most: Int }
 // `extra` is none if nobody gets there.
 pub data FlowDelay { expected: Int, left_waiting: Int, too_late: Int, extra: Extra? }
 
+// How many of the flow's travelers are too late, in the day's first `groups` groups.
+spec fn too_late_among(plan: Plan, flow: Int, groups: Int) -> Int {
+  decreases groups
+
+  last = plan.day.groups.get(groups - 1) else return 0
+  too_late_among(plan, flow, groups - 1)
+    + if last.flow == flow { plan.too_late[groups - 1] } else { 0 }
+}
+
 pub fn delay_of(plan: Plan, flow: Size) -> FlowDelay {
+  // The posters and the extra times count the same travelers as too late that the summary does.
+  claim result.too_late == too_late_among(plan, flow, plan.day.groups.size)
+
   day = plan.day
   var delay = FlowDelay { expected: 0, left_waiting: 0, too_late: 0, extra: none }
   for at, group in day.groups {
+    invariant delay.too_late == too_late_among(plan, flow, at)
+
     if group.flow != flow { continue }
     delay.expected += group.count
     delay.left_waiting += plan.seating.left_waiting[at]
+    delay.too_late += plan.too_late[at]
   }
 
   var travelers_by_minutes = Map<Int, Int>()
   for run in plan.seating.runs {
     for ride in run.rides {
       if day.groups[ride.group].flow != flow { continue }
-      match extra_minutes(day, run.trip, ride) {
-        some(minutes) => travelers_by_minutes.get_or_insert(minutes, 0) += ride.count
-        none => delay.too_late += ride.count
-      }
+      minutes = extra_minutes(day, run.trip, ride) else continue
+      travelers_by_minutes.get_or_insert(minutes, 0) += ride.count
     }
   }
 

@@ -28,7 +28,7 @@ spec fn is_stranded(day: Day, trip: Trip, ride: Ride) -> Bool {
     }
 }
 
-spec fn stranded_on(day: Day, trip: Trip, rides: [Ride], group: Int) -> Int {
+pub spec fn stranded_on(day: Day, trip: Trip, rides: [Ride], group: Int) -> Int {
   rides.sum(ride => if ride.group == group and is_stranded(day, trip, ride) {
     ride.count
   } else {
@@ -73,6 +73,7 @@ pub fn wait_minutes(day: Day, trip: Trip, ride: Ride) -> Int {
 
 // How many of each group are seated, but get there too late for their last train.
 pub fn missing_last_train(day: Day, runs: [Run]) -> List<Int> {
+  claim result.size == day.groups.size
   claim every group, count in result {
     count >= runs.sum(run => stranded_on(day, run.trip, run.rides, group))
   }

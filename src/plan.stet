@@ -4,6 +4,7 @@ import ./day { Day }
 import ./draft { Draft }
 import ./duties { is_drivable }
 import ./extra_trips
+import ./journeys { missing_last_train, stranded_on }
 import ./line { Trip }
 import ./search
 import ./seating { Run, Seating, counts_everyone, is_within_capacity, suits, times_run }
@@ -16,6 +17,7 @@ pub type Plan {
   pub readonly duties: List<List<Trip>>,   // one for each of the day's buses
   pub readonly shifts: List<List<Shift>>,  // for each bus, and all empty unless the day has rules
   pub readonly seating: Seating,
+  pub readonly too_late: List<Int>,  // for each group, the seated who miss their last train
 }
   // Each bus can reach its next trip before that trip leaves.
   claim @duties.size == @day.buses.size
@@ -34,6 +36,11 @@ pub type Plan {
   // Nobody is seated on a bus that they can't catch, or that doesn't take them where they're going.
   claim every run in @seating.runs {
     every ride in run.rides { suits(@day, run.trip, ride) }
+  }
+  // Everyone who's seated, but too late for a last train, is counted.
+  claim @too_late.size == @day.groups.size
+  claim every group, count in @too_late {
+    count >= @seating.runs.sum(run => stranded_on(@day, run.trip, run.rides, group))
   }
 
 // With no ports there's no clock and no chance, so the same day always gets the same plan.
@@ -64,11 +71,13 @@ fn settle(edit draft: Draft) {
 }
 
 pub fn Plan.new(draft: Draft) -> Plan {
+  seating = draft.seating()
   plan = Plan {
     day: draft.day,
     duties: draft.duties,
     shifts: draft.shifts,
-    seating: draft.seating(),
+    too_late: missing_last_train(draft.day, seating.runs),
+    seating,
   }
 
   for bus, trips in plan.duties {

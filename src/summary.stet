@@ -1,13 +1,12 @@
 // The planner's own page: the totals, whom the plan lets down, and every trip with its bus.
 import ./day { Day }
-import ./journeys { missing_last_train }
 import ./page
 import ./plan { Plan }
 
 // A line for whoever runs the command, unless everyone gets where they're going.
 pub fn warning(plan: Plan) -> Text? {
   left_waiting = plan.seating.left_waiting.sum()
-  too_late = missing_last_train(plan.day, plan.seating.runs).sum()
+  too_late = plan.too_late.sum()
   if left_waiting == 0 and too_late == 0 { return none }
   "{left_waiting.with_noun("traveler")} left waiting, and {too_late} too late for the last train"
 }
@@ -17,11 +16,7 @@ pub fn summary_page(plan: Plan) -> Text {
     + totals(plan)
     + drivers_used(plan)
     + group_table(plan.day, "Left waiting", plan.seating.left_waiting.map(count => Int(count)))
-    + group_table(
-      plan.day,
-      "Too late for the last train",
-      missing_last_train(plan.day, plan.seating.runs),
-    )
+    + group_table(plan.day, "Too late for the last train", plan.too_late)
     + trip_table(plan)
 }
 
