@@ -27,15 +27,13 @@
 13. No trip is held too long, even to get more travelers there.
 
 ## Other rules
-- Every trip runs from one end to the other. An express calls nowhere between, and a stopping bus
-  calls everywhere. If there are no stops between the ends, every bus is an express.
+- If there are no stops between the ends, every bus is an express.
 - Buses are planned only for expected travelers, so a train that brings none gets no bus of its own.
-  A trip may run for nobody in place of an empty drive between the ends, as when drivers need to
-  change or pause before it. One that only saves cost runs if the search comes across it. Its time
-  is the planner's choice, and it's on the posters like any other trip.
+- A trip for nobody that only saves cost runs if the search comes across it. The time of any trip
+  for nobody is the planner's choice, and it's on the posters like any other.
 - Travelers board in the order in which they're ready, and among equals the shorter journey first.
   Any tie that's left goes by their order in the file's `travelers`, with `off_trains` before
-  `at_stop`. A group may be split between buses. Nobody stands.
+  `at_stop`. A group may be split between buses.
 - Travelers let a stopping bus go if an express with room for them gets there no later, and let an
   express go if a stopping bus with room gets there sooner. Buses that make the same trip together
   fill in their order in the file's `buses`.
@@ -48,13 +46,7 @@
   unless an earlier bus gets there no later. It isn't shown beside a bus that's more than `max_wait`
   away.
 - A poster shows the first onward train to each destination, however long the wait for it.
-- For travelers who go on by train, the extra time is from their usual onward train to the one that
-  they catch. The usual one is the first to leave once they'd have arrived by rail, and a file is
-  refused if there's none.
-- Extra times leave out travelers who get no seat or miss their last train, and a poster warns of
-  each journey on which that's expected.
 - Average extra times are rounded up to a whole minute.
-- A traveler who's left waiting isn't put on a later bus, even if one could come back for them.
 - Each day's file is planned alone. If a bus's hours in Saturday's file run into its hours in
   Sunday's, the two plans can use it at the same time.
 - A poster advertises a connection even to a bus that's expected to be full.
@@ -62,10 +54,9 @@
 With `shifts`:
 - Driving is a sheet's minutes on the road, so it includes dwells and empty drives. A spell is the
   driving since the shift began or a break was completed.
-- A pause runs from when the bus reaches a trip's first stop until the turnaround must begin. One of
-  at least `break_minutes` completes a break. So does one of at least `first_part`, followed in the
-  same spell by one of at least `break_minutes` less `first_part`. A spell has only one first part,
-  the earliest. If `first_part` isn't below `break_minutes`, no break is split.
+- A pause runs from when the bus reaches a trip's first stop until the turnaround must begin. The
+  two parts of a break have to be in the same spell, which has only one first part, the earliest. If
+  `first_part` isn't below `break_minutes`, no break is split.
 - A bus leaves its depot as late as possible, and never early for a break before its first trip. It
   makes each later empty drive at once, unless that would take the spell past `max_spell`. Then the
   driver first pauses just long enough to complete a break.
@@ -73,9 +64,8 @@ With `shifts`:
   a trip. The old shift ends as that pause begins, and the new one starts `handover` minutes before
   it ends. That pause is nobody's break. Drivers never change before an empty drive, so the last
   trip's driver takes the bus home. With an empty `relief_at`, they never change at all.
-- A duty is cut into the fewest shifts. Among those cuts, the longest shift is shortest, then the
-  first change is earliest, then the second, and so on.
+- Among a duty's cuts into the fewest shifts, the longest shift is shortest, then the first change
+  is earliest, then the second, and so on.
 - The planner delays a trip, changes driver or sends another bus before it leaves anyone waiting.
-  Each change of driver costs as much as 60 minutes of driving.
 - A sheet lists each pause that completes a break or counts as a first part, at its full length. It
   says `Part break` for one that's shorter than `break_minutes`.
