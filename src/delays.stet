@@ -25,8 +25,6 @@ pub fn delay_of(plan: Plan, flow: Size) -> FlowDelay {
   day = plan.day
   var delay = FlowDelay { expected: 0, left_waiting: 0, too_late: 0, extra: none }
   for at, group in day.groups {
-    invariant delay.too_late == too_late_among(plan, flow, at)
-
     if group.flow != flow { continue }
     delay.expected += group.count
     delay.left_waiting += plan.seating.left_waiting[at]

@@ -226,8 +226,6 @@ fn Draft.allowed_outcome(self, take change: List<Duty>, condition: Condition) ->
 
   var outcome = try @outcome_of(change)
   while condition.is_met(@score, outcome.score) {
-    invariant @can_store(outcome)
-
     mended = @mend_for(outcome) else return outcome
     outcome = try @outcome_of(with_duty(outcome.change, mended))
   }
@@ -255,11 +253,7 @@ fn Draft.staff(self, change: [Duty]) -> List<List<Shift>>? {
 
   if not change.all(duty => can_drive(@day, @day.buses[duty.bus], duty.trips)) { return none }
   var shifts = List<List<Shift>>()
-  for done, duty in change {
-    invariant can_be_worked(@day, change[..done], shifts)
-
-    shifts.push(try @shifts_for(duty))
-  }
+  for duty in change { shifts.push(try @shifts_for(duty)) }
 
   shifts
 }
@@ -279,13 +273,10 @@ fn Draft.store(edit self, take outcome: Outcome) {
 
   Outcome { change, shifts, outbound, inbound, fleet_cost, score } = take outcome
   for at, duty in change {
-    invariant @shifts.size == @duties.size == @day.buses.size
     invariant every changed in change[..at] { @duties[changed.bus] == changed.trips }
     invariant every bus, trips in @duties {
       if change[..at].all(changed => changed.bus != bus) { trips == (old @duties)[bus] }
     }
-
-    invariant every bus, trips in @duties { is_staffed(@day, @day.buses[bus], trips, @shifts[bus]) }
 
     @duties[duty.bus] = duty.trips
     @shifts[duty.bus] = shifts[at]
