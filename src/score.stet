@@ -17,15 +17,15 @@ pub Score is Ordered
 
 pub fn Score.worse_by(self, minutes: Int) -> Score { Score { ..self, minutes: @minutes + minutes } }
 
-// What a change has to do to the score, if it's to be made.
+// What a change has to do to the score, if it's to be made. The last three ignore the minutes.
 pub type Condition =
   | any_score
   | worse_by_at_most(minutes: Int)
   | no_worse
   | better
-  | serves_no_worse  // These last three don't look at the minutes.
-  | serves_better
-  | gets_more_there
+  | serves_no_worse  // fewer are unserved, or as many are and no more are left waiting
+  | serves_better    // fewer are unserved, or as many are and fewer are left waiting
+  | gets_more_there  // fewer are unserved
 
 pub fn Condition.is_met(self, before: Score, after: Score) -> Bool {
   match self {
